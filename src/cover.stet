@@ -8,6 +8,8 @@ pub data Step { line: Size, is_reversed: Bool }
 
 pub data Stroke { steps: List<Step> } where steps.size > 0
 
+pub fn Step.reversed(self) -> Step { Step { line: @line, is_reversed: not @is_reversed } }
+
 pub fn Step.start(self, network: Network) -> Size {
   line = network.lines[@line]
   if @is_reversed { line.to } else { line.from }

@@ -54,6 +54,7 @@ pub fn Network.is_connected(self) -> Bool {
   var is_reached = List.filled(@point_count, false)
   is_reached[0] = true
   loop {
+    decreases is_reached.count(reached => not reached)
     invariant is_reached.size == @point_count
     invariant every group: Set<Int> {
       if group.has(0) and keeps_to(@lines, group) {
