@@ -127,3 +127,7 @@ fn chord_ends(arc: Arc, foot: Point, direction: Point) -> List<Point> {
   half = direction * (arc.radius * arc.radius - offset * offset).sqrt()
   [foot - half, foot + half]
 }
+
+pub fn polygon(corners: [Point]) -> List<Curve> {
+  List.filled_by(corners.size, i => segment(corners[i], corners[(i + 1) % corners.size]))
+}

@@ -1,4 +1,6 @@
-// Networks that several modules' tests use.
+// Networks and shapes that several modules' tests use.
+import vectors { vec2 }
+import ./geometry { Curve, circle, polygon, segment }
 import ./network { Line, Network }
 
 // The network has just the points that the pairs name, numbered in the order that they appear.
@@ -30,4 +32,20 @@ pub type PointName = Int where 0 <= it <= 6
 
 pub fn small_network(pairs: [(PointName, PointName)]) -> Network {
   network_of(pairs.map(((from, to)) => (Int(from), Int(to))))
+}
+
+pub fn rule(x1: F64, y1: F64, x2: F64, y2: F64) -> Curve { segment(vec2(x1, y1), vec2(x2, y2)) }
+
+pub fn ring(x: F64, y: F64, radius: F64) -> Curve { circle(vec2(x, y), radius) }
+
+pub fn square(left: F64, top: F64, side: F64) -> List<Curve> {
+  right = left + side
+  bottom = top + side
+  polygon([vec2(left, top), vec2(right, top), vec2(right, bottom), vec2(left, bottom)])
+}
+
+// The roof is a whole triangle, so it shares a side with the square.
+pub fn house_shapes() -> List<Curve> {
+  roof = polygon([vec2(-15.0, -5.0), vec2(0.0, -25.0), vec2(15.0, -5.0)])
+  square(-15.0, -5.0, 30.0) + roof + [rule(-15.0, -5.0, 15.0, 25.0), rule(15.0, -5.0, -15.0, 25.0)]
 }
