@@ -1,0 +1,43 @@
+import ./samples { house_shapes, ring, rule, square }
+
+// A square whose top and bottom are joined by two more lines.
+fn ladder(first_x: F64, second_x: F64) -> List<Curve> {
+  square(0.0, 0.0, 40.0) + [rule(first_x, 0.0, first_x, 40.0), rule(second_x, 0.0, second_x, 40.0)]
+}
+
+test "clear figures are accepted" {
+  expect Figure.of(house_shapes()).curves.size == 10
+  expect Figure.of([ring(0.0, 0.0, 15.0), ring(15.0, 0.0, 15.0)]).curves.size == 4
+}
+
+test "junctions have to be 6 mm apart" {
+  expect Figure.of(ladder(10.0, 16.01)).points.size == 8
+  expect Figure.of(ladder(10.0, 15.99)) fails Flaw.crowded_points
+}
+
+test "three lines that nearly meet at one point are rejected" {
+  cross = square(0.0, 0.0, 40.0) + [rule(0.0, 0.0, 40.0, 40.0), rule(40.0, 0.0, 0.0, 40.0)]
+  expect Figure.of(cross + [rule(20.0, 0.0, 20.0, 40.0)]).points.size == 7
+  x = each(20.0001, 20.1, 23.0)
+  expect Figure.of(cross + [rule(x, 0.0, x, 40.0)]) fails Flaw.crowded_points
+}
+
+test "a figure in two parts is rejected" {
+  expect Figure.of(square(0.0, 0.0, 40.0) + [ring(20.0, 20.0, 9.0)]) fails Flaw.not_connected
+}
+
+test "a loose end is rejected" {
+  expect Figure.of([ring(0.0, 0.0, 15.0), rule(-15.0, 0.0, 25.0, 0.0)]) fails Flaw.loose_end
+}
+
+test "a circle that touches or nearly touches a line is rejected" {
+  divided = square(0.0, 0.0, 40.0) + [rule(20.0, 0.0, 20.0, 40.0)]
+  expect Figure.of(divided + [ring(20.0, 15.0, 8.0)]).points.size == 8
+  expect Figure.of(divided + [ring(12.0, 20.0, 8.0)]) fails Flaw.crowded_lines
+  expect Figure.of(divided + [ring(14.0, 20.0, 13.0)]) fails Flaw.crowded_lines
+}
+
+test "a narrow fork is rejected" {
+  expect Figure.of(square(0.0, 0.0, 40.0) + [rule(0.0, 0.0, 40.0, 22.0)]).points.size == 5
+  expect Figure.of(square(0.0, 0.0, 40.0) + [rule(0.0, 0.0, 40.0, 12.0)]) fails Flaw.crowded_lines
+}
