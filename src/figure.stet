@@ -40,6 +40,8 @@ pub fn Figure.of(shapes: [Curve]) -> Figure {
   Figure { network: arranged.network, points: arranged.points, curves: arranged.curves }
 }
 
+pub fn Figure.odd_count(self) -> Int { @network.odd_points().size }
+
 fn has_crowded_points(points: [Point]) -> Bool {
   claim result == not are_well_spaced(points)
 

@@ -1,0 +1,19 @@
+fn stroke_counts(row: Row) -> List<Int> { row.puzzles.map(puzzle => Int(puzzle.strokes.size)) }
+
+test "each row has a one-stroke figure, and two that need different numbers" {
+  level = each(Level.all)
+  rows = Sheet.make(level, 1).rows
+  [first, second, third] = rows.map(row => stroke_counts(row).sorted()) else panic("three rows")
+  expect first == [1, 2, 3] and second == [1, 2, 3]
+  expect if level is :easy { third == [1, 2, 3] } else { third is [1, 2 | 3, 4] }
+
+  one_stroke = rows.flat_map(row => row.puzzles).filter(puzzle => puzzle.strokes.size == 1)
+  expect one_stroke.map(puzzle => puzzle.figure.odd_count()) == [0, 2, 2]
+}
+
+test "a seed always gives the same sheet, and another seed gives another" {
+  expect Sheet.make(:easy, 5) == Sheet.make(:easy, 5)
+  expect Sheet.make(:easy, 5).rows != Sheet.make(:easy, 6).rows
+}
+
+expect label(0, 0) == "1a" and label(2, 1) == "3b"

@@ -1,0 +1,109 @@
+// Makes look-alikes of a figure, by adding and removing short pieces.
+//
+// A piece changes the count at both of its ends by one. So a piece between two even points makes
+// two more odd ones, and a piece between two odd points makes two fewer, whether it's added or
+// removed. A child therefore can't tell the harder figure by its having more lines.
+import random { Rng }
+import ./figure { Figure }
+import ./geometry { Curve, Point, segment }
+
+pub const max_piece_length = 22.0
+
+type Change = add(Curve) | remove(Size)
+
+// Returns a figure for each count of odd junctions in `fewest..=most` that's even, in order. Each
+// differs from the next by one piece. The pieces are chosen at random, and it returns none if those
+// that it has chosen leave no room for the next.
+pub fn look_alikes(base: Figure, fewest: Size, most: Size, edit rng: Rng) -> List<Figure>? {
+  var chain: List<Figure> = [base]
+  while chain[0].odd_count() > fewest { chain.insert(0, try varied(chain[0], true, edit rng)) }
+  while chain[chain.size - 1].odd_count() < most {
+    chain.push(try varied(chain[chain.size - 1], false, edit rng))
+  }
+
+  chain.filter(figure => fewest <= figure.odd_count() <= most)
+}
+
+// Changes one piece whose ends are both odd, or both even.
+fn varied(figure: Figure, are_ends_odd: Bool, edit rng: Rng) -> Figure? {
+  var groups = [removals(figure, are_ends_odd), additions(figure, are_ends_odd)]
+  rng.shuffle(edit groups)
+  for edit changes in groups {
+    rng.shuffle(edit changes)
+    for change in changes {
+      changed = apply(figure, change) catch _ { continue }
+
+      // An added piece may run along a line that's there, or cut across others.
+      expected = figure.odd_count() + if are_ends_odd { -2 } else { 2 }
+      if changed.odd_count() == expected and is_one_piece_apart(figure, changed) { return changed }
+    }
+  }
+
+  none
+}
+
+fn removals(figure: Figure, are_ends_odd: Bool) -> List<Change> {
+  var changes = List<Change>()
+  for index, line in figure.network.lines {
+    ends_suit = [line.from, line.to].all(end => figure.network.is_odd(end) == are_ends_odd)
+    if ends_suit and figure.curves[index].length() <= max_piece_length {
+      changes.push(:remove(index))
+    }
+  }
+
+  changes
+}
+
+// Where an added piece can end. In the middle of a line, `along` is that line's direction.
+data Landing { point: Point, along: Point? }
+
+// A piece that meets the middle of a line at a slant looks like a slip of the pen.
+fn Landing.suits(self, piece: Curve) -> Bool {
+  along = @along else return true
+  along.dot(piece.heading(0.0)).abs() < 0.01
+}
+
+fn additions(figure: Figure, are_ends_odd: Bool) -> List<Change> {
+  var landings = List<Landing>(), changes = List<Change>()
+  for index, point in figure.points {
+    if figure.network.is_odd(index) == are_ends_odd {
+      landings.push(Landing { point, along: none })
+    }
+  }
+
+  // Two lines meet in the middle of any line, so that's an even point too.
+  if not are_ends_odd {
+    landings += figure.curves.map(curve => Landing {
+      point: curve.at(0.5),
+      along: curve.heading(0.5),
+    })
+  }
+
+  for i, from in landings {
+    for to in landings[..i] {
+      piece = segment(from.point, to.point)
+      if piece.length() <= max_piece_length and from.suits(piece) and to.suits(piece) {
+        changes.push(:add(piece))
+      }
+    }
+  }
+
+  changes
+}
+
+fn apply(figure: Figure, change: Change) -> Figure {
+  var curves = copy figure.curves
+  match change {
+    :add(piece) => curves.push(piece)
+    :remove(index) => _ = curves.remove(index)
+  }
+
+  Figure.of(curves)
+}
+
+// Adding or removing a piece that crosses nothing changes the number of enclosed regions by one.
+fn is_one_piece_apart(one: Figure, other: Figure) -> Bool {
+  (regions(one) - regions(other)).abs() == 1
+}
+
+fn regions(figure: Figure) -> Int { figure.curves.size - figure.points.size + 1 }
