@@ -17,6 +17,10 @@ pub fn Puzzle.solve(take figure: Figure) -> Puzzle {
   Puzzle { figure, strokes }
 }
 
+pub fn Puzzle.answer(self) -> Text {
+  "{@strokes.size.with_noun("stroke", "strokes")}, {@figure.odd_count()} odd junctions"
+}
+
 // The curve that the pencil follows, in the direction that it goes.
 pub fn curve_of(figure: Figure, step: Step) -> Curve {
   curve = figure.curves[step.line]

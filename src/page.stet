@@ -1,0 +1,55 @@
+// The layout that the puzzles and their key share, so that each answer is where its puzzle is.
+import markup
+import vectors { vec2 }
+import ./puzzle { Puzzle }
+import ./sheet { Sheet, label }
+import ./svg { Font }
+
+const margin = 14.0
+const body_font = Font { size: 3.7 }
+
+// The lines of `introduction` go above the figures, and those of `conclusion` below them.
+pub data Wording { title: Text, introduction: List<Text>, conclusion: List<Text> }
+
+// `picture` draws a puzzle around (0, 0).
+pub fn lay_out(
+  sheet: Sheet,
+  wording: Wording,
+  picture: fn(Puzzle) -> Html,
+  caption: fn(Puzzle) -> Text,
+) -> Text {
+  name_font = Font { size: 3.0, anchor: "end", color: "#777" }
+  var content: List<Html> = [
+    svg.text(wording.title, vec2(margin, 20.0), Font { size: 7.5, weight: "bold" }),
+    svg.text("{sheet.level.name} {sheet.seed}", vec2(210.0 - margin, 20.0), name_font),
+  ]
+
+  content += paragraph(wording.introduction, 28.5, 5.2)
+  for row_index, row in sheet.rows {
+    for column, puzzle in row.puzzles {
+      name = label(row_index, column)
+      center = vec2(41.0 + 64.0 * F64(column), 74.0 + 72.0 * F64(row_index))
+      content.push("""
+        <g id="figure-{name}" transform="translate({svg.coordinates(center)})">
+        {picture(puzzle)}{captioned(name, caption(puzzle))}</g>
+
+        """)
+    }
+  }
+
+  svg.document(wording.title, content + paragraph(wording.conclusion, 266.0, 6.5))
+}
+
+fn captioned(name: Str, caption: Str) -> List<Html> {
+  [
+    svg.text(name, vec2(-27.0, 36.0), Font { size: 3.7, weight: "bold" }),
+    svg.text(caption, vec2(-21.0, 36.0), Font { size: 3.1 }),
+  ]
+}
+
+fn paragraph(lines: [Text], top: F64, spacing: F64) -> List<Html> {
+  List.filled_by(
+    lines.size,
+    i => svg.text(lines[i], vec2(margin, top + spacing * F64(i)), body_font),
+  )
+}
