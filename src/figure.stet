@@ -40,6 +40,8 @@ pub fn Figure.of(shapes: [Curve]) -> Figure {
   Figure { network: arranged.network, points: arranged.points, curves: arranged.curves }
 }
 
+pub fn Figure.is_junction(self, point: Size) -> Bool { @network.lines_meeting_at(point) > 2 }
+
 pub fn Figure.odd_count(self) -> Int { @network.odd_points().size }
 
 fn has_crowded_points(points: [Point]) -> Bool {

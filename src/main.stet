@@ -1,6 +1,7 @@
 // strokes FOLDER [--level LEVEL] [--seed N]
 import cli
 import io
+import ./key
 import ./sheet { Level, Sheet, label }
 import ./worksheet
 
@@ -40,6 +41,7 @@ fn run(options: Options) {
   io.make_folders(options.folder.path())
   sheet = Sheet.make(options.level, options.seed else u64(Random.below(random_seeds)))
   save_page(options.folder, sheet, "puzzles", worksheet.draw(sheet))
+  save_page(options.folder, sheet, "key", key.draw(sheet))
   io.write_stdout(answers(sheet))
 }
 

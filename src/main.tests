@@ -10,8 +10,9 @@ test "saves the sheet that the level and the seed name, and prints its answers" 
   with_tool(() => {
     ran = run_command("class/week-1 --level easy --seed 5")
     expect ran.exit_code == 0 and ran.stderr == ""
-    expect ran.stdout == "Saved easy-5-puzzles.svg\n" + answers(sheet)
+    expect ran.stdout == "Saved easy-5-puzzles.svg\nSaved easy-5-key.svg\n" + answers(sheet)
     expect read_file("class/week-1/easy-5-puzzles.svg") == worksheet.draw(sheet)
+    expect read_file("class/week-1/easy-5-key.svg") == key.draw(sheet)
   })
 }
 
