@@ -5,9 +5,12 @@
 // removed. A child therefore can't tell the harder figure by its having more lines.
 import random { Rng }
 import ./figure { Figure }
-import ./geometry { Curve, Point, segment }
+import ./geometry { Curve, Point, distance, segment }
 
 pub const max_piece_length = 22.0
+
+// The key puts a ring and a number at each odd junction, and those need more room than a junction.
+pub const min_odd_gap = 9.0
 
 type Change = add(Curve) | remove(Size)
 
@@ -15,6 +18,7 @@ type Change = add(Curve) | remove(Size)
 // differs from the next by one piece. The pieces are chosen at random, and it returns none if those
 // that it has chosen leave no room for the next.
 pub fn look_alikes(base: Figure, fewest: Size, most: Size, edit rng: Rng) -> List<Figure>? {
+  if has_crowded_marks(base) { return none }
   var chain: List<Figure> = [base]
   while chain[0].odd_count() > fewest { chain.insert(0, try varied(chain[0], true, edit rng)) }
   while chain[chain.size - 1].odd_count() < most {
@@ -22,6 +26,11 @@ pub fn look_alikes(base: Figure, fewest: Size, most: Size, edit rng: Rng) -> Lis
   }
 
   chain.filter(figure => fewest <= figure.odd_count() <= most)
+}
+
+fn has_crowded_marks(figure: Figure) -> Bool {
+  odd = figure.network.odd_points().map(point => figure.points[point])
+  odd.any(point => odd.count(other => distance(point, other) < min_odd_gap) > 1)
 }
 
 // Changes one piece whose ends are both odd, or both even.
@@ -32,6 +41,7 @@ fn varied(figure: Figure, are_ends_odd: Bool, edit rng: Rng) -> Figure? {
     rng.shuffle(edit changes)
     for change in changes {
       changed = apply(figure, change) catch _ { continue }
+      if has_crowded_marks(changed) { continue }
 
       // An added piece may run along a line that's there, or cut across others.
       expected = figure.odd_count() + if are_ends_odd { -2 } else { 2 }

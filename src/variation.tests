@@ -51,3 +51,15 @@ test "odd junctions that are far apart can't be evened by a short piece" {
   var rng = random.new(1)
   expect look_alikes(Figure.of(house_shapes()), 0, 2, edit rng) is none
 }
+
+test "odd junctions are never so close that their marks would crowd each other" {
+  var rng = random.new(1)
+  narrow =
+    Figure.of(square(0.0, 0.0, 20.0) + [rule(6.0, 0.0, 6.0, 20.0), rule(14.0, 0.0, 14.0, 20.0)])
+  expect look_alikes(narrow, 4, 4, edit rng) is none
+
+  for figure in some_chain(wheels(), 0, 8, each(0..5)) {
+    odd = figure.network.odd_points().map(point => figure.points[point])
+    for i, point in odd { expect odd[..i].all(other => distance(point, other) >= 9.0) }
+  }
+}
