@@ -55,7 +55,6 @@ pub fn Network.is_connected(self) -> Bool {
   is_reached[0] = true
   loop {
     decreases is_reached.count(reached => not reached)
-    invariant is_reached.size == @point_count
     invariant every group: Set<Int> {
       if group.has(0) and keeps_to(@lines, group) {
         every point in 0..@point_count {

@@ -54,9 +54,6 @@ proof fn cover_meets_all(network: Network, strokes: [Stroke], point: Int) {
 
   steps = strokes.flat_map(stroke => stroke.steps)
   all = range_list(0, network.lines.size)
-  permutation_all(lines_drawn(strokes), all, index => 0 <= index < network.lines.size)
-  prove every i in 0..steps.size { lines_drawn(strokes)[i] == steps[i].line }
-  prove every step in steps { step.line < network.lines.size }
   sum_same(
     steps,
     step => traveled(network.lines, step).ends_at(point),
