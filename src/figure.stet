@@ -13,7 +13,10 @@ const min_line_gap = 4.0
 // That's an angle of about 26 degrees, so it also rules out shapes that only graze each other.
 const min_spread = 0.44
 
-pub type Flaw = crowded_points | not_connected | loose_end | crowded_lines
+// With more lines than this, a junction is hard to count, and a tangle in the key.
+const max_lines_meeting = 6
+
+pub type Flaw = crowded_points | not_connected | loose_end | busy_junction | crowded_lines
 
 pub type Figure {
   pub readonly network: Network,
@@ -36,6 +39,7 @@ pub fn Figure.of(shapes: [Curve]) -> Figure {
   if has_crowded_points(arranged.points) { fail Flaw.crowded_points }
   if not arranged.network.is_connected() { fail Flaw.not_connected }
   if has_loose_end(arranged.network) { fail Flaw.loose_end }
+  if has_busy_junction(arranged.network) { fail Flaw.busy_junction }
   if has_crowded_lines(arranged) { fail Flaw.crowded_lines }
   Figure { network: arranged.network, points: arranged.points, curves: arranged.curves }
 }
@@ -58,6 +62,12 @@ fn has_crowded_points(points: [Point]) -> Bool {
 
 fn has_loose_end(network: Network) -> Bool {
   network.odd_points().any(point => network.lines_meeting_at(point) == 1)
+}
+
+fn has_busy_junction(network: Network) -> Bool {
+  List
+    .filled_by(network.point_count, point => network.lines_meeting_at(point))
+    .any(count => count > max_lines_meeting)
 }
 
 // A near miss looks like a junction that isn't there, and a narrow fork looks like one line.

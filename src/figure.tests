@@ -41,3 +41,10 @@ test "a narrow fork is rejected" {
   expect Figure.of(square(0.0, 0.0, 40.0) + [rule(0.0, 0.0, 40.0, 22.0)]).points.size == 5
   expect Figure.of(square(0.0, 0.0, 40.0) + [rule(0.0, 0.0, 40.0, 12.0)]) fails Flaw.crowded_lines
 }
+
+test "six lines may meet at a junction, but not seven" {
+  diagonals = [rule(0.0, 0.0, 40.0, 40.0), rule(40.0, 0.0, 0.0, 40.0)]
+  six = square(0.0, 0.0, 40.0) + diagonals + [rule(20.0, 0.0, 20.0, 40.0)]
+  expect Figure.of(six).odd_count() == 6
+  expect Figure.of(six + [rule(20.0, 20.0, 40.0, 20.0)]) fails Flaw.busy_junction
+}
