@@ -16,3 +16,18 @@
 5. The junctions that the key marks are exactly those where I count an odd number of lines on the
    puzzle page.
 6. The figures in a row look alike, and no two of them need the same number of strokes.
+
+## Other rules
+
+- Corners are kept 6 mm from each other and from junctions too, and odd junctions 9 mm apart.
+- At most six lines meet at a junction.
+- Lines stay 4 mm apart, unless they leave the same point. Then they part at about 26 degrees or
+  more, so no circle just grazes a line or another circle.
+- A stretch that two shapes share is one line.
+- Each row starts from a symmetrical design with at least one circle and one polygon. Two figures in
+  a row differ by at most three pieces, each at most 22 mm long.
+- Each row has exactly one figure that takes one stroke, and its place in the row is random. It has
+  no odd junctions in the first row, and two in the other rows.
+- In the second row, the design itself takes several strokes, so that neatness is no clue.
+- The designs have more lines from row to row. Different seeds can share a design, mostly on `easy`.
+- Running again with the same level and seed replaces that sheet's two files.
