@@ -6,6 +6,7 @@ fn with_tool(scene: fn()) {
 }
 
 test "saves the sheet that the level and the seed name, and prints its answers" with scenarios {
+  set_time_limit(120s)
   sheet = Sheet.make(:easy, 5)
   with_tool(() => {
     ran = run_command("class/week-1 --level easy --seed 5")

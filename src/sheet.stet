@@ -43,7 +43,7 @@ pub fn Sheet.make(level: Level, seed: u64) -> Sheet {
   Sheet { level, seed, rows }
 }
 
-// Most designs don't suit, but one turns up within some dozens of attempts.
+// Most designs don't suit, so this can take a few hundred attempts, and a second or two.
 fn make_row(plan: RowPlan, min_lines: Size, max_lines: Size, edit rng: Rng) -> Row {
   [fewest, _, most] = plan.odd_counts
   loop {

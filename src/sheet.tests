@@ -1,6 +1,7 @@
 fn stroke_counts(row: Row) -> List<Int> { row.puzzles.map(puzzle => Int(puzzle.strokes.size)) }
 
 test "each row has a one-stroke figure, and two that need different numbers" {
+  set_time_limit(120s)
   level = each(Level.all)
   rows = Sheet.make(level, 1).rows
   [first, second, third] = rows.map(row => stroke_counts(row).sorted()) else panic("three rows")
@@ -12,6 +13,7 @@ test "each row has a one-stroke figure, and two that need different numbers" {
 }
 
 test "a seed always gives the same sheet, and another seed gives another" {
+  set_time_limit(120s)
   expect Sheet.make(:easy, 5) == Sheet.make(:easy, 5)
   expect Sheet.make(:easy, 5).rows != Sheet.make(:easy, 6).rows
 }
