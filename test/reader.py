@@ -1,5 +1,6 @@
 """Reads the saved SVG pages. It shares no code with the program that it checks."""
 import cmath
+import collections
 import math
 import re
 import xml.etree.ElementTree as xml
@@ -7,22 +8,50 @@ import xml.etree.ElementTree as xml
 STEP = 0.25  # Curves become lists of points, which are at most this many millimeters apart.
 
 
+# What one command of a path draws, and the directions in which it starts and ends. Points and
+# directions are complex numbers.
+Piece = collections.namedtuple("Piece", "command points first_heading last_heading")
+
+
 def pieces(path):
-    """Yields the command and the points of each piece of a path. A point is a complex number."""
-    for command, text in re.findall(r"([MLAC])([^A-Z]*)", path):
+    for command, text in re.findall(r"([A-Za-z])([^A-Za-z]*)", path):
         numbers = [float(word) for word in text.split()]
-        end = complex(*numbers[-2:])
-        if command == "L":
-            yield command, spread(lambda t: at + (end - at) * t, abs(end - at))
+        if command == "M":
+            start = complex(*numbers)
+            piece = Piece("M", [start], None, None)
+        elif command in "LZ":
+            piece = straight(at, complex(*numbers) if command == "L" else start)
         elif command == "A":
-            radius, half, side = numbers[0], (end - at) / 2, 1 if numbers[4] else -1
-            center = at + half + side * 1j * half / abs(half) * math.sqrt(radius**2 - abs(half) ** 2)
-            sweep = cmath.phase((end - center) / (at - center))
-            yield command, spread(
-                lambda t: center + (at - center) * cmath.exp(1j * sweep * t), abs(sweep) * radius)
+            radius, other_radius, _tilt, is_large, is_clockwise, x, y = numbers
+            assert radius == other_radius and not is_large, "an arc can't be read"
+            piece = arc(at, complex(x, y), radius, is_clockwise)
         else:
-            yield command, [end]
-        at = end
+            assert command == "C", f"the path command {command} can't be read"
+            piece = bezier(at, *map(complex, numbers[::2], numbers[1::2]))
+        yield piece
+        at = piece.points[-1]
+
+
+def straight(start, end):
+    along = end - start
+    return Piece("L", spread(lambda t: start + along * t, abs(along)), along, along)
+
+
+def arc(start, end, radius, is_clockwise):
+    half, turn = (end - start) / 2, 1j if is_clockwise else -1j
+    center = start + half + turn * half / abs(half) * math.sqrt(radius**2 - abs(half) ** 2)
+    sweep = cmath.phase((end - center) / (start - center))
+    points = spread(
+        lambda t: center + (start - center) * cmath.exp(1j * sweep * t), abs(sweep) * radius)
+    return Piece("A", points, turn * (start - center), turn * (end - center))
+
+
+def bezier(a, b, c, d):
+    def place(t):
+        return a * (1 - t) ** 3 + 3 * b * t * (1 - t) ** 2 + 3 * c * t**2 * (1 - t) + d * t**3
+
+    top_speed = 3 * max(abs(b - a), abs(c - b), abs(d - c))
+    return Piece("C", spread(place, max(top_speed, 16 * STEP)), b - a, d - c)
 
 
 def spread(curve, length):
@@ -32,6 +61,10 @@ def spread(curve, length):
 
 def gap(point, points):
     return min(abs(point - other) for other in points)
+
+
+def angle_between(one, other):
+    return abs(cmath.phase(one / other))
 
 
 def of_class(group, name):
@@ -48,7 +81,7 @@ class Figure:
     def __init__(self, group):
         [path] = of_class(group, "figure")
         self.lines, self.points = [], []
-        for command, points in pieces(path.get("d")):
+        for command, points, _, _ in pieces(path.get("d")):
             if command == "M":
                 self.lines.append(points)
             else:
