@@ -1,8 +1,9 @@
-import ./samples { square }
+import ./puzzle { Puzzle }
+import ./samples { house_shapes, rule, square }
 
 fn around(side: F64) -> Brushwork {
   steps = List.filled_by(4, line => Step { line, is_reversed: false })
-  Brushwork.of(Figure.of(square(0.0, 0.0, side)), Stroke { steps })
+  brushworks(Figure.of(square(0.0, 0.0, side)), [Stroke { steps }])[0]
 }
 
 test "a stroke has rounded corners, and an arrow on each line and at its end" {
@@ -16,4 +17,16 @@ test "a stroke has rounded corners, and an arrow on each line and at its end" {
 
 test "the shortest lines get no arrow, but the end still does" {
   expect around(6.01).arrows.size == 1
+}
+
+test "a dot and a last arrow stand clear of a stroke that turns around them" {
+  // The slanted line leaves a corner between two sides, at 28 degrees to one of them.
+  slanted = square(0.0, 0.0, 40.0) + [rule(0.0, 0.0, 40.0, 21.0)]
+  puzzle = Puzzle.solve(Figure.of(each(house_shapes(), slanted)))
+  [work] = brushworks(puzzle.figure, puzzle.strokes) else panic("one stroke")
+  passing = work.passes.flat_map(pass => pass.chords)
+  expect passing.all(chord => chord.distance_to(work.start) > 0.95 + 0.3)
+  for corner in work.arrows[work.arrows.size - 1].corners() {
+    expect passing.all(chord => chord.distance_to(corner) > 0.3)
+  }
 }

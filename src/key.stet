@@ -2,7 +2,7 @@
 import markup
 import math { tau }
 import vectors { vec2 }
-import ./brush { Arrow, Brushwork, Pass, arrow_length, dot_radius }
+import ./brush { Arrow, Brushwork, Pass, brushworks, dot_radius, stroke_width }
 import ./figure { Figure }
 import ./geometry { Point, distance, polar }
 import ./page { Wording }
@@ -39,8 +39,7 @@ fn picture(puzzle: Puzzle) -> Html {
   figure = puzzle.figure
   rings = figure.network.odd_points().map(point => ring(figure.points[point]))
   var lines = List<Html>(), bridges = List<Html>(), marks = List<Html>()
-  for i, stroke in puzzle.strokes {
-    work = Brushwork.of(figure, stroke)
+  for i, work in brushworks(figure, puzzle.strokes) {
     lines.push(line("stroke", work.path, colors[i]))
     bridges += work.passes.map(pass => bridge(figure, pass, colors[i]))
     marks.push(dot_and_arrows(work, colors[i]))
@@ -61,7 +60,7 @@ fn ring(center: Point) -> Html {
 
 fn line(class: Str, path: Str, color: Str) -> Html {
   """
-    <path class="{class}" d="{path}" fill="none" stroke="{color}" stroke-width="0.6"/>
+    <path class="{class}" d="{path}" fill="none" stroke="{color}" stroke-width="{number(stroke_width)}"/>
 
     """
 }
@@ -85,9 +84,8 @@ fn dot_and_arrows(work: Brushwork, color: Str) -> Html {
 }
 
 fn arrowhead(arrow: Arrow) -> Text {
-  tip = arrow.base + arrow.heading * arrow_length
-  side = arrow.heading.perpendicular() * 0.9
-  "M{coordinates(tip)}L{coordinates(arrow.base + side)}L{coordinates(arrow.base - side)}Z"
+  [tip, left, right] = arrow.corners()
+  "M{coordinates(tip)}L{coordinates(left)}L{coordinates(right)}Z"
 }
 
 // Writes the number of lines beside each odd junction.

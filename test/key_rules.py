@@ -7,6 +7,9 @@ from reader import STEP, angle_between, center_of, gap, of_class, pieces
 # A turn stays this near its junction. That's half of the way to the nearest other one.
 TURN_REACH = 3.0
 
+# A stroke's dot is at most this far from its junction, so that it still touches a ring there.
+DOT_REACH = 2.9 + 0.95
+
 
 def check_strokes(figure, group):
     strokes = of_class(group, "stroke")
@@ -24,7 +27,7 @@ def check_strokes(figure, group):
             assert junction == steps[i + 1][1], "a stroke jumps"
             check_turn(runs[i][-1], turn, runs[i + 1][0], junction)
         tip = check_arrows(arrows, runs)
-        assert abs(start - steps[0][1]) < TURN_REACH, "a stroke starts partway along its line"
+        assert abs(start - steps[0][1]) < DOT_REACH, "a stroke starts partway along its line"
         assert abs(tip - steps[-1][2]) < TURN_REACH, "a stroke stops partway along its line"
     assert sorted(drawn) == list(range(len(figure.lines))), "a line is missed or retraced"
 

@@ -67,6 +67,10 @@ def angle_between(one, other):
     return abs(cmath.phase(one / other))
 
 
+def tag_of(element):
+    return element.tag.removeprefix("{http://www.w3.org/2000/svg}")
+
+
 def of_class(group, name):
     return [element for element in group if element.get("class") == name]
 
@@ -100,4 +104,4 @@ class Figure:
 
 
 def groups(name):
-    return [element for element in xml.parse(name).getroot() if element.tag.endswith("}g")]
+    return [element for element in xml.parse(name).getroot() if tag_of(element) == "g"]
