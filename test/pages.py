@@ -3,42 +3,61 @@
 
 It runs $PROGRAM on a few seeds of each level. An argument sets how many.
 """
+import contextlib
 import itertools
+import multiprocessing
 import os
 import subprocess
 import sys
+import xml.etree.ElementTree as xml
 
 from figure_rules import check_figure
 from key_rules import check_marks, check_strokes
+from layout_rules import check_layout
 from paint_rules import check_key_paint, check_puzzle_paint
 from reader import Figure, groups
 from row_rules import check_row
+
+# On these, a dot once lay on a stroke that passed by.
+ONCE_WRONG = [("easy", 7), ("medium", 51)]
+
+
+@contextlib.contextmanager
+def about(place):
+    try:
+        yield
+    except Exception as problem:
+        raise AssertionError(f"{place}: {problem}") from problem
 
 
 def check_sheet(level, seed):
     command = [os.environ["PROGRAM"], ".", "--level", level, "--seed", str(seed)]
     printed = subprocess.run(command, check=True, capture_output=True, text=True).stdout
-    puzzles, key = (groups(f"{level}-{seed}-{page}.svg") for page in ["puzzles", "key"])
-    assert len(puzzles) == 9 and [g.attrib for g in puzzles] == [g.attrib for g in key]
+    pages = [xml.parse(f"{level}-{seed}-{page}.svg").getroot() for page in ["puzzles", "key"]]
+    with about(f"{level} {seed}"):
+        check_pages(level, seed, pages, printed)
+
+
+def check_pages(level, seed, pages, printed):
+    for page in pages:
+        check_layout(page, f"{level} {seed}")
+    puzzles, key = map(groups, pages)
+    assert [g.attrib for g in puzzles] == [g.attrib for g in key], "an answer is in another place"
     figures = [Figure(group) for group in puzzles]
     for figure, puzzle, group in zip(figures, puzzles, key):
         name = group.get("id").removeprefix("figure-")
-        try:
+        with about(f"figure {name}"):
             check_figure(figure)
             check_puzzle_paint(figure, puzzle)
             check_strokes(figure, group)
             check_key_paint(figure, group)
             assert f"{name}  {check_marks(figure, group)}\n" in printed, "it printed another answer"
-        except AssertionError as problem:
-            sys.exit(f"{level} {seed}, figure {name}: {problem}")
     for first in [0, 3, 6]:
         check_row(figures[first : first + 3])
 
 
-# On these, a dot once lay on a stroke that passed by.
-ONCE_WRONG = [("easy", 7), ("medium", 51)]
-
-seed_count = int(sys.argv[1]) if len(sys.argv) > 1 else 3
-seeds = [*range(seed_count), 2**64 - 1]
-for level, seed in [*itertools.product(["easy", "medium", "hard"], seeds), *ONCE_WRONG]:
-    check_sheet(level, seed)
+if __name__ == "__main__":
+    seeds = [*range(int(sys.argv[1]) if len(sys.argv) > 1 else 3), 2**64 - 1]
+    sheets = {*itertools.product(["easy", "medium", "hard"], seeds), *ONCE_WRONG}
+    with multiprocessing.Pool(4) as pool:
+        pool.starmap(check_sheet, sorted(sheets), chunksize=1)

@@ -3,7 +3,6 @@ import cmath
 import collections
 import math
 import re
-import xml.etree.ElementTree as xml
 
 STEP = 0.25  # Curves become lists of points, which are at most this many millimeters apart.
 
@@ -103,5 +102,5 @@ class Figure:
         return min(range(len(self.lines)), key=lambda i: gap(point, self.lines[i]))
 
 
-def groups(name):
-    return [element for element in xml.parse(name).getroot() if tag_of(element) == "g"]
+def groups(page):
+    return [element for element in page if tag_of(element) == "g"]
