@@ -30,5 +30,6 @@
   no odd junctions in the first row, and two in the other rows.
 - In the second row, the design itself takes several strokes, so that neatness is no clue.
 - The designs have more lines from row to row. Different seeds can share a design, mostly on `easy`.
-- In the key, a stroke's dot and its last arrow touch no stroke that passes by.
+- In the key, a stroke's dot and its last arrow touch no stroke that passes by, and a junction's
+  count touches no stroke.
 - Running again with the same level and seed replaces that sheet's two files.

@@ -4,7 +4,7 @@ import math { tau }
 import vectors { vec2 }
 import ./brush { Arrow, Brushwork, Pass, brushworks, dot_radius, stroke_width }
 import ./figure { Figure }
-import ./geometry { Point, distance, polar }
+import ./geometry { Curve, Point, distance, polar }
 import ./page { Wording }
 import ./puzzle { Puzzle }
 import ./sheet { Sheet }
@@ -31,6 +31,9 @@ const ring_radius = 2.9
 const ring_fill = "#fff0a0"
 const count_font = Font { size: 3.0, anchor: "middle", weight: "bold" }
 
+// How far a digit reaches from its middle, sideways and up or down.
+const digit_reach = vec2(0.8, 1.1)
+
 pub fn draw(sheet: Sheet) -> Text {
   page.lay_out(sheet, wording, picture, puzzle => puzzle.answer())
 }
@@ -38,8 +41,9 @@ pub fn draw(sheet: Sheet) -> Text {
 fn picture(puzzle: Puzzle) -> Html {
   figure = puzzle.figure
   rings = figure.network.odd_points().map(point => ring(figure.points[point]))
+  works = brushworks(figure, puzzle.strokes)
   var lines = List<Html>(), bridges = List<Html>(), marks = List<Html>()
-  for i, work in brushworks(figure, puzzle.strokes) {
+  for i, work in works {
     lines.push(line("stroke", work.path, colors[i]))
     bridges += work.passes.map(pass => bridge(figure, pass, colors[i]))
     marks.push(dot_and_arrows(work, colors[i]))
@@ -47,7 +51,7 @@ fn picture(puzzle: Puzzle) -> Html {
 
   """
     {rings}<path class="figure" d="{svg.outline(figure.curves)}" fill="none" stroke="#bbb" stroke-width="0.2"/>
-    {lines}{bridges}{marks}{counts(figure)}
+    {lines}{bridges}{marks}{counts(figure, works)}
     """
 }
 
@@ -89,12 +93,14 @@ fn arrowhead(arrow: Arrow) -> Text {
 }
 
 // Writes the number of lines beside each odd junction.
-fn counts(figure: Figure) -> List<Html> {
+fn counts(figure: Figure, works: [Brushwork]) -> List<Html> {
+  // A pass cuts its corner, so it can reach where the figure has no line.
+  ink = figure.curves + works.flat_map(work => work.passes).flat_map(pass => pass.chords)
   odd = figure.network.odd_points()
   var labels = List<Html>(), taken = List<Point>()
   for point in odd {
     other_rings = odd.filter(other => other != point).map(other => figure.points[other])
-    spot = clearest_spot(figure, figure.points[point], other_rings, taken)
+    spot = clearest_spot(ink, figure.points[point], other_rings, taken)
     taken.push(spot)
     baseline = spot + vec2(0.0, 0.36 * count_font.size)
     labels.push(svg.text("{figure.network.lines_meeting_at(point)}", baseline, count_font))
@@ -103,18 +109,23 @@ fn counts(figure: Figure) -> List<Html> {
   labels
 }
 
-// Returns the place around a junction's ring that's farthest from lines, rings and other numbers.
-fn clearest_spot(figure: Figure, junction: Point, rings: [Point], numbers: [Point]) -> Point {
+// Returns the place around a junction's ring that's farthest from ink, rings and other numbers.
+fn clearest_spot(ink: [Curve], junction: Point, rings: [Point], numbers: [Point]) -> Point {
   // A spot that's farther out than this could run into the next figure's numbers.
   spots = List
     .filled_by(36, i => junction + polar(ring_radius + 1.5, tau * F64(i) / 36.0))
     .filter(spot => spot.x.abs() <= 29.5)
   best = spots.max_by(spot => {
-    gaps = figure.curves.map(curve => curve.distance_to(spot))
-      + rings.map(center => distance(center, spot) - ring_radius)
-      + numbers.map(other => distance(other, spot) - count_font.size / 2.0)
+    gaps = ink.map(curve => room_for_digit(curve, spot))
+      + rings.map(center => distance(center, spot) - ring_radius - digit_reach.y)
+      + numbers.map(other => distance(other, spot) - count_font.size / 2.0 - digit_reach.y)
     gaps.min_by(gap => gap) else panic("a figure has lines")
   })
 
   best else panic("a junction is inside its figure's square")
+}
+
+fn room_for_digit(curve: Curve, spot: Point) -> F64 {
+  toward = curve.at(curve.nearest_place(spot)) - spot
+  toward.length() - toward.normalize_or_zero().abs().dot(digit_reach)
 }

@@ -10,8 +10,8 @@ test "the house has one stroke, and a ring and a 3 at each bottom corner" {
 
 test "a number is put away from lines and from other numbers" {
   house = Figure.of(house_shapes())
-  first = clearest_spot(house, vec2(15.0, 25.0), [], [])
-  second = clearest_spot(house, vec2(15.0, 25.0), [], [first])
+  first = clearest_spot(house.curves, vec2(15.0, 25.0), [], [])
+  second = clearest_spot(house.curves, vec2(15.0, 25.0), [], [first])
   expect house.curves.all(curve => curve.distance_to(first) > 4.0)
   expect distance(first, second) > count_font.size
 }

@@ -3,7 +3,7 @@ import itertools
 import math
 import re
 
-from paint import Box, shapes_of
+from paint import Box, box_around, shapes_of
 from reader import of_class, tag_of
 
 # Printers leave this much of the paper blank, in millimeters.
@@ -72,3 +72,17 @@ def check_layout(page, sheet_name):
     for (i, a), (j, b) in itertools.combinations(enumerate(figures), 2):
         assert space_between(a, b) >= 6, "two figures are so close that they could seem joined"
         assert a.right < b.left if i // 3 == j // 3 else a.bottom < b.top, "the order is wrong"
+
+
+def check_numbers(group):
+    """The count beside a ring has to be clear of the strokes and of the other counts."""
+    *numbers, _label, _caption = [box_of_text(each) for each in group if tag_of(each) == "text"]
+    bands = [shape for stroke in of_class(group, "stroke") for shape in shapes_of(stroke)]
+    for box in numbers:
+        # A digit doesn't fill the corners of its box, so they're rounded off.
+        core = Box(box.left + 0.4, box.top + 0.4, box.right - 0.4, box.bottom - 0.4)
+        for band in bands:
+            nearest = min(space_between(core, box_around([point], 0)) for point in band.points)
+            assert nearest > 0.4 + band.reach, "a count touches a stroke"
+    for a, b in itertools.combinations(numbers, 2):
+        assert space_between(a, b) > 0.5, "two counts read as one number"

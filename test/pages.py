@@ -13,13 +13,13 @@ import xml.etree.ElementTree as xml
 
 from figure_rules import check_figure
 from key_rules import check_marks, check_strokes
-from layout_rules import check_layout
+from layout_rules import check_layout, check_numbers
 from paint_rules import check_key_paint, check_puzzle_paint
 from reader import Figure, groups
 from row_rules import check_row
 
-# On these, a dot once lay on a stroke that passed by.
-ONCE_WRONG = [("easy", 7), ("medium", 51)]
+# On these, a dot once lay on a stroke that passed by, or a count on a turn.
+ONCE_WRONG = [("easy", 7), ("medium", 51), ("easy", 90), ("medium", 92)]
 
 
 @contextlib.contextmanager
@@ -51,6 +51,7 @@ def check_pages(level, seed, pages, printed):
             check_puzzle_paint(figure, puzzle)
             check_strokes(figure, group)
             check_key_paint(figure, group)
+            check_numbers(group)
             assert f"{name}  {check_marks(figure, group)}\n" in printed, "it printed another answer"
     for first in [0, 3, 6]:
         check_row(figures[first : first + 3])
