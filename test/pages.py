@@ -54,7 +54,8 @@ def check_pages(level, seed, pages, printed):
             check_numbers(group)
             assert f"{name}  {check_marks(figure, group)}\n" in printed, "it printed another answer"
     for first in [0, 3, 6]:
-        check_row(figures[first : first + 3])
+        with about(f"row {first // 3 + 1}"):
+            check_row(figures[first : first + 3], puzzles[first : first + 3])
 
 
 if __name__ == "__main__":
