@@ -1,7 +1,8 @@
 """The rules for one figure on the puzzle page."""
 import itertools
+import math
 
-from reader import gap
+from reader import angle_between, gap
 
 
 def check_figure(figure):
@@ -10,10 +11,30 @@ def check_figure(figure):
         reached |= {end for ends in figure.ends if reached & set(ends) for end in ends}
     assert reached == set(figure.points), "it's in several parts"
     assert min(figure.counts.values()) >= 2, "it has a loose end"
+    assert max(figure.counts.values()) <= 6, "more than six lines meet"
     for a, b in itertools.combinations(figure.points, 2):
         assert abs(a - b) > 5.98, "two junctions are too close"  # The file rounds to 0.01.
+    for a, b in itertools.combinations(figure.odd, 2):
+        assert abs(a - b) > 8.98, "two odd junctions are too close"
 
     # Away from the points, lines never touch, so there's no junction that the program missed.
     middles = [[p for p in line[::2] if gap(p, figure.points) > 2.9] for line in figure.lines]
     for one, other in itertools.combinations(filter(None, middles), 2):
         assert all(gap(point, other) > 1.2 for point in one), "two lines touch between junctions"
+    check_lines_apart(figure)
+
+
+def check_lines_apart(figure):
+    for (one, ends), (other, other_ends) in itertools.permutations(zip(figure.lines, figure.ends), 2):
+        forks = set(ends) & set(other_ends)
+        for point in one[::2]:
+            if gap(point, other[::16]) < 8:  # This is only for speed.
+                # Lines that part at 26 degrees are 0.44 mm farther apart after each millimeter.
+                least = min([4, *(0.44 * abs(point - fork) for fork in forks)])
+                assert gap(point, other) > least - 0.1, "two lines are too close"
+
+    leaving = [(end, line[4] - line[0]) for each, ends in zip(figure.lines, figure.ends)
+               for line, end in zip([each, each[::-1]], ends)]
+    for (end, heading), (other_end, other_heading) in itertools.combinations(leaving, 2):
+        if end == other_end:
+            assert angle_between(heading, other_heading) > math.radians(25), "a fork is too narrow"

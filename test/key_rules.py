@@ -2,7 +2,7 @@
 import math
 import re
 
-from reader import STEP, angle_between, center_of, gap, of_class, pieces
+from reader import STEP, Figure, angle_between, center_of, gap, of_class, pieces
 
 # A turn stays this near its junction. That's half of the way to the nearest other one.
 TURN_REACH = 3.0
@@ -98,6 +98,7 @@ def check_arrows(arrows, runs):
 
 
 def check_marks(figure, group):
+    assert Figure(group).lines == figure.lines, "the key shows another figure"
     rings = [figure.point(center_of(ring)) for ring in of_class(group, "odd")]
     assert len(rings) == len(figure.odd) and set(rings) == set(figure.odd), "the wrong rings"
     *numbers, _name, caption = [element for element in group if element.tag.endswith("text")]
