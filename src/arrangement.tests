@@ -57,3 +57,14 @@ test "the lines lie on the shapes once each, and meet only at points" (sketches:
     }
   }
 }
+
+// A look-alike is made by arranging a figure's own lines again.
+test "arranging the lines again changes nothing" (sketches: Sketches) {
+  shapes = sketches.map(sketch => sketch.shape()).filter(shape => shape.length() > 0.0)
+  expect counts(arrange(shapes).curves) == counts(shapes)
+}
+
+test "a circle with just one junction isn't lost when the lines are arranged again" {
+  shapes = [ring(0.0, 0.0, 2.0), rule(0.0, 1.0, 2.0, 1.0)]
+  expect counts(arrange(shapes).curves) == [1, 1, 4]
+}

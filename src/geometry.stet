@@ -29,7 +29,8 @@ pub fn circle(center: Point, radius: F64) -> Curve {
   :arc(Arc { center, radius, start: 0.0, sweep: tau })
 }
 
-pub fn Curve.is_circle(self) -> Bool { self is :arc(arc) and arc.sweep == tau }
+// A circle that has been cut at just one point is still whole, though its sweep may be rounded.
+pub fn Curve.is_circle(self) -> Bool { self is :arc(arc) and arc.sweep > tau - tolerance }
 
 pub fn Curve.length(self) -> F64 {
   match self {
