@@ -25,6 +25,10 @@ pub type Figure {
 }
   claim is_one_piece(@network)
   claim are_well_spaced(@points)
+  // It has no loose end, and at most six lines meet at a junction.
+  claim every point in 0..@network.point_count {
+    @network.lines_meeting_at(point) != 1 and @network.lines_meeting_at(point) <= 6
+  }
   claim @points.size == @network.point_count and @curves.size == @network.lines.size
 
 // The distance is spelled out, so that this doesn't depend on the code that it judges.

@@ -15,7 +15,12 @@ pub fn Network.lines_meeting_at(self, point: Int) -> Int {
   @lines.sum(line => line.ends_at(point))
 }
 
-pub fn Network.is_odd(self, point: Int) -> Bool { @lines_meeting_at(point) % 2 == 1 }
+pub fn Network.is_odd(self, point: Int) -> Bool {
+  // The lines here can't all be put in pairs.
+  claim result == (@lines_meeting_at(point) / 2 * 2 != @lines_meeting_at(point))
+
+  @lines_meeting_at(point) % 2 == 1
+}
 
 pub fn Network.odd_points(self) -> List<Int> {
   claim every point in result { 0 <= point < @point_count and @is_odd(point) }

@@ -11,6 +11,10 @@ pub type Puzzle { pub readonly figure: Figure, pub readonly strokes: List<Stroke
   claim every other: List<Stroke> {
     if covers(@figure.network, other) { @strokes.size <= other.size }
   }
+  // The rule that the key teaches gives the same number.
+  claim if not @figure.curves.is_empty() {
+    @strokes.size == max(1, @figure.network.odd_points().size / 2)
+  }
 
 pub fn Puzzle.solve(take figure: Figure) -> Puzzle {
   strokes = find_strokes(figure.network, (one, other) => bend(figure, one, other))

@@ -16,6 +16,8 @@ pub fn find_strokes(network: Network, bend: fn(Step, Step) -> F64) -> List<Strok
     if covers(network, other) { result.size <= other.size }
   }
 
+  claim result.size == fewest_strokes(network)
+
   turns = all_turns(network).sorted_by(turn => bend(turn.one, turn.other))
   var joins = Joins { partners: Map() }
   for turn in turns {
