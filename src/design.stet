@@ -37,6 +37,8 @@ const kinds: List<Kind> = [
 // Returns a figure with this many lines and at least a circle and a polygon, or none if this
 // attempt leads nowhere.
 pub fn try_design(min_lines: Size, max_lines: Size, edit rng: Rng) -> Figure? {
+  claim if result is some(figure) { min_lines <= figure.curves.size <= max_lines }
+
   symmetry = pick(symmetries, edit rng)
   var design = symmetry.copies(first_shape(symmetry, edit rng))
   var anchors = anchors_of(design)

@@ -17,6 +17,8 @@ pub type Puzzle { pub readonly figure: Figure, pub readonly strokes: List<Stroke
   }
 
 pub fn Puzzle.solve(take figure: Figure) -> Puzzle {
+  claim identical(result.figure, old figure)
+
   strokes = find_strokes(figure.network, (one, other) => bend(figure, one, other))
   Puzzle { figure, strokes }
 }

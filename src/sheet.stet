@@ -1,6 +1,7 @@
 // Chooses the puzzles for one page: three rows of three look-alikes.
 import random { Rng }
 import ./design { try_design }
+import ./figure { Figure }
 import ./puzzle { Puzzle }
 import ./variation { look_alikes }
 
@@ -12,11 +13,38 @@ pub table Level | min_lines: Size | row_range: Size {
   hard          | 26              | 6
 }
 
-pub data Row { puzzles: List<Puzzle> }
+// The puzzles are made from `design`, which needn't be one of them.
+pub data Row { design: Figure, puzzles: List<Puzzle> }
   where puzzles.size == 3,
     puzzles.map(puzzle => puzzle.strokes.size).sorted() is [1, second, third] and 1 < second < third
 
-pub data Sheet { level: Level, seed: u64, rows: List<Row> }
+pub type Sheet { pub readonly level: Level, pub readonly seed: u64, pub readonly rows: List<Row> }
+  claim @rows.size == 3
+  // The designs have more lines from row to row.
+  claim @rows[0].design.curves.size < @rows[1].design.curves.size < @rows[2].design.curves.size
+  claim every row in @rows { suits(@level, row) }
+  // The second row's design has too many odd junctions for one stroke.
+  claim @rows[1].design.odd_count() >= 4
+  // A one-stroke figure has no odd junctions in the first row, and two in the others.
+  claim every index, row in @rows {
+    every puzzle in row.puzzles {
+      if puzzle.strokes.size == 1 {
+        puzzle.figure.odd_count() == if index == 0 { 0 } else { 2 }
+      }
+    }
+  }
+
+// What README.md promises of each level.
+spec fn suits(level: Level, row: Row) -> Bool {
+  (min_lines, max_lines, max_strokes) = match level {
+    :easy => (9, 20, 3)
+    :medium => (16, 30, 4)
+    :hard => (26, 43, 4)
+  }
+
+  min_lines <= row.design.curves.size <= max_lines
+    and every puzzle in row.puzzles { puzzle.strokes.size <= max_strokes }
+}
 
 // `odd_counts` has the number of odd junctions for each figure of a row, from lowest to highest.
 // The design that they're made from has at least `min_design_odd`.
@@ -34,6 +62,8 @@ fn row_plans(level: Level, edit rng: Rng) -> [RowPlan; 3] {
 }
 
 pub fn Sheet.make(level: Level, seed: u64) -> Sheet {
+  claim result.level == level and result.seed == seed
+
   var rng = random.stream(seed, Int(level)), rows = List<Row>()
   for index, plan in row_plans(level, edit rng) {
     min_lines = level.min_lines + index * level.row_range
@@ -45,6 +75,10 @@ pub fn Sheet.make(level: Level, seed: u64) -> Sheet {
 
 // Most designs don't suit, so this can take a few hundred attempts, and a second or two.
 fn make_row(plan: RowPlan, min_lines: Size, max_lines: Size, edit rng: Rng) -> Row {
+  claim min_lines <= result.design.curves.size <= max_lines
+  claim result.design.odd_count() >= plan.min_design_odd
+  claim every puzzle in result.puzzles { plan.odd_counts.has(puzzle.figure.odd_count()) }
+
   [fewest, _, most] = plan.odd_counts
   loop {
     design = try_design(min_lines, max_lines, edit rng) else continue
@@ -54,7 +88,7 @@ fn make_row(plan: RowPlan, min_lines: Size, max_lines: Size, edit rng: Rng) -> R
       .filter(figure => plan.odd_counts.any(count => count == figure.odd_count()))
       .map(figure => Puzzle.solve(figure))
     rng.shuffle(edit puzzles)
-    return Row { puzzles }
+    return Row { design, puzzles }
   }
 }
 
