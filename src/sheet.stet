@@ -3,7 +3,7 @@ import random { Rng }
 import ./design { try_design }
 import ./figure { Figure }
 import ./puzzle { Puzzle }
-import ./variation { look_alikes }
+import ./variation { has_room_for_marks, look_alikes }
 
 // The first row's design has at least `min_lines` lines. Each row has a range of `row_range` sizes,
 // above those of the row before.
@@ -14,9 +14,10 @@ pub table Level | min_lines: Size | row_range: Size {
 }
 
 // The puzzles are made from `design`, which needn't be one of them.
-pub data Row { design: Figure, puzzles: List<Puzzle> }
+pub type Row { pub readonly design: Figure, pub readonly puzzles: List<Puzzle> }
   where puzzles.size == 3,
     puzzles.map(puzzle => puzzle.strokes.size).sorted() is [1, second, third] and 1 < second < third
+  claim every puzzle in @puzzles { has_room_for_marks(puzzle.figure) }
 
 pub type Sheet { pub readonly level: Level, pub readonly seed: u64, pub readonly rows: List<Row> }
   claim @rows.size == 3

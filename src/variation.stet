@@ -18,23 +18,50 @@ type Change = add(Curve) | remove(Size)
 // differs from the next by one piece. The pieces are chosen at random, and it returns none if those
 // that it has chosen leave no room for the next.
 pub fn look_alikes(base: Figure, fewest: Size, most: Size, edit rng: Rng) -> List<Figure>? {
+  claim if result is some(figures) {
+    every figure in figures { has_room_for_marks(figure) }
+  }
+
   if has_crowded_marks(base) { return none }
   var chain: List<Figure> = [base]
-  while chain[0].odd_count() > fewest { chain.insert(0, try varied(chain[0], true, edit rng)) }
+  while chain[0].odd_count() > fewest {
+    invariant every figure in chain { has_room_for_marks(figure) }
+
+    chain.insert(0, try varied(chain[0], true, edit rng))
+  }
+
   while chain[chain.size - 1].odd_count() < most {
+    invariant every figure in chain { has_room_for_marks(figure) }
+
     chain.push(try varied(chain[chain.size - 1], false, edit rng))
   }
 
   chain.filter(figure => fewest <= figure.odd_count() <= most)
 }
 
+// The distance is spelled out, so that this doesn't depend on the code that it judges.
+pub spec fn has_room_for_marks(figure: Figure) -> Bool {
+  odd = figure.network.odd_points()
+  every one in odd {
+    every other in odd {
+      if one != other { (figure.points[one] - figure.points[other]).length() >= 9.0 }
+    }
+  }
+}
+
 fn has_crowded_marks(figure: Figure) -> Bool {
-  odd = figure.network.odd_points().map(point => figure.points[point])
-  odd.any(point => odd.count(other => distance(point, other) < min_odd_gap) > 1)
+  claim result == not has_room_for_marks(figure)
+
+  odd = figure.network.odd_points()
+  not odd.all(one => odd.all(other => {
+    one == other or distance(figure.points[one], figure.points[other]) >= min_odd_gap
+  }))
 }
 
 // Changes one piece whose ends are both odd, or both even.
 fn varied(figure: Figure, are_ends_odd: Bool, edit rng: Rng) -> Figure? {
+  claim if result is some(changed) { has_room_for_marks(changed) }
+
   var groups = [removals(figure, are_ends_odd), additions(figure, are_ends_odd)]
   rng.shuffle(edit groups)
   for edit changes in groups {
