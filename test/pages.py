@@ -16,7 +16,7 @@ from key_rules import check_marks, check_strokes
 from layout_rules import check_layout, check_numbers
 from paint_rules import check_key_paint, check_puzzle_paint
 from reader import Figure, groups
-from row_rules import check_row
+from row_rules import check_orders, check_row, strokes_of
 
 # On these, a dot once lay on a stroke that passed by, or a count on a turn.
 ONCE_WRONG = [("easy", 7), ("medium", 51), ("easy", 90), ("medium", 92)]
@@ -35,10 +35,11 @@ def check_sheet(level, seed):
     printed = subprocess.run(command, check=True, capture_output=True, text=True).stdout
     pages = [xml.parse(f"{level}-{seed}-{page}.svg").getroot() for page in ["puzzles", "key"]]
     with about(f"{level} {seed}"):
-        check_pages(level, seed, pages, printed)
+        return check_pages(level, seed, pages, printed)
 
 
 def check_pages(level, seed, pages, printed):
+    """Returns the stroke counts of each row."""
     for page in pages:
         check_layout(page, f"{level} {seed}")
     puzzles, key = map(groups, pages)
@@ -53,13 +54,15 @@ def check_pages(level, seed, pages, printed):
             check_key_paint(figure, group)
             check_numbers(group)
             assert f"{name}  {check_marks(figure, group)}\n" in printed, "it printed another answer"
-    for first in [0, 3, 6]:
-        with about(f"row {first // 3 + 1}"):
-            check_row(figures[first : first + 3], puzzles[first : first + 3])
+    rows = [slice(first, first + 3) for first in [0, 3, 6]]
+    for index, row in enumerate(rows):
+        with about(f"row {index + 1}"):
+            check_row(index, figures[row], puzzles[row])
+    return [[strokes_of(figure) for figure in figures[row]] for row in rows]
 
 
 if __name__ == "__main__":
     seeds = [*range(int(sys.argv[1]) if len(sys.argv) > 1 else 3), 2**64 - 1]
     sheets = {*itertools.product(["easy", "medium", "hard"], seeds), *ONCE_WRONG}
     with multiprocessing.Pool(4) as pool:
-        pool.starmap(check_sheet, sorted(sheets), chunksize=1)
+        check_orders(pool.starmap(check_sheet, sorted(sheets), chunksize=1))
