@@ -1,6 +1,6 @@
 fn stroke_counts(row: Row) -> List<Int> { row.puzzles.map(puzzle => Int(puzzle.strokes.size)) }
 
-test "each row has a one-stroke figure, and two that need different numbers" {
+test "each row has a one-stroke figure, two that need different numbers, and a larger design" {
   set_time_limit(120s)
   level = each(Level.all)
   rows = Sheet.make(level, 1).rows
@@ -10,6 +10,10 @@ test "each row has a one-stroke figure, and two that need different numbers" {
 
   one_stroke = rows.flat_map(row => row.puzzles).filter(puzzle => puzzle.strokes.size == 1)
   expect one_stroke.map(puzzle => puzzle.figure.odd_count()) == [0, 2, 2]
+
+  sizes = rows.map(row => row.design.curves.size)
+  expect sizes[0] < sizes[1] < sizes[2]
+  expect rows[1].puzzles.any(puzzle => puzzle.figure == rows[1].design and puzzle.strokes.size > 1)
 }
 
 test "a seed always gives the same sheet, and another seed gives another" {
