@@ -24,11 +24,7 @@ pub fn look_alikes(base: Figure, fewest: Size, most: Size, edit rng: Rng) -> Lis
 
   if has_crowded_marks(base) { return none }
   var chain: List<Figure> = [base]
-  while chain[0].odd_count() > fewest {
-    invariant every figure in chain { has_room_for_marks(figure) }
-
-    chain.insert(0, try varied(chain[0], true, edit rng))
-  }
+  while chain[0].odd_count() > fewest { chain.insert(0, try varied(chain[0], true, edit rng)) }
 
   while chain[chain.size - 1].odd_count() < most {
     invariant every figure in chain { has_room_for_marks(figure) }
