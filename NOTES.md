@@ -16,6 +16,7 @@
 5. The junctions that the key marks are exactly those where I count an odd number of lines on the
    puzzle page.
 6. The figures in a row look alike, and no two of them need the same number of strokes.
+7. A level and a seed give the same puzzles that they always have, so I can make a lost key again.
 
 ## Other rules
 
@@ -32,4 +33,6 @@
 - The designs have more lines from row to row. Different seeds can share a design, mostly on `easy`.
 - In the key, a stroke's dot and its last arrow touch no stroke that passes by, and a junction's
   count touches no stroke.
+- Figures are at least 6 mm from each other, no text runs into a figure or other text, and nothing is
+  within 10 mm of the paper's edge.
 - Running again with the same level and seed replaces that sheet's two files.

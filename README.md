@@ -24,16 +24,39 @@ It exits with 1 if it can't save or print, and with 2 if the command line is wro
 
 ## How sure it is
 
-These are about a figure as the program holds it, which is a list of points and the lines between
-them.
+The proofs are about a figure as the program holds it, which is a list of points and the lines
+between them. They don't show that this list matches the shapes, or that the pages show it. Nor do
+they show that the search ever finds a sheet, only what's true of one that it finds.
 
-- **Proved:** no way of drawing a figure without retracing takes fewer strokes than the answer has.
-- **Proved:** the list of odd junctions has all the points where an odd number of lines meet, and no
-  others.
-- **Checked on every figure, by checks that are proved:** the answer goes over every line exactly
-  once and never jumps, the figure is connected, and its junctions are at least 6 mm apart. A figure
-  that isn't connected or is crowded is dropped for another. A wrong answer would stop the program.
-- **Checked at run time:** each row has a one-stroke figure, and three different stroke counts.
-- **Only tested:** finding the junctions of overlapping shapes, keeping lines clear of each other,
-  that a row's figures look alike, that the search always finds a sheet and its answers, and all of
-  the drawing. test/pages.py reads the saved pages and checks the rules again from them alone.
+**Proved**
+- No way of drawing a figure without retracing takes fewer strokes than the answer has. That's half
+  as many strokes as it has odd junctions, or one if it has none.
+- The list of odd junctions has all the points where an odd number of lines meet, and no others.
+- The designs have more lines from row to row, and each level keeps to its lines and strokes above.
+- The second row's design has at least four odd junctions. That it's one of the row's figures is
+  only tested.
+- A one-stroke figure has no odd junctions in the first row, and two in the other rows.
+
+**Checked on every figure, by checks that are proved**
+- The answer goes over every line exactly once and never jumps. A wrong one would stop the program.
+- The figure is connected and has no loose end, and at most six lines meet at a junction. Junctions
+  and corners are at least 6 mm apart, and odd junctions 9 mm. A figure that fails is dropped for
+  another.
+
+**Checked at run time**
+- Each row has a one-stroke figure, and three different stroke counts.
+
+**Only tested**
+- Finding the junctions of overlapping shapes, and that a design is symmetrical and has a circle and
+  a polygon.
+- The rules as a reader meets them. test/pages.py reads 16 saved sheets, and checks from them alone:
+  - each figure and its answer, and that its lines keep clear of each other
+  - that a row's figures differ by at most three short pieces, and come in no fixed order
+  - that each turn in the key is smooth and stays by its junction
+  - that strokes, dots, arrows and rings still show once everything is painted, and that strokes go
+    over and under each other without merging
+  - that figures and text keep apart and fit the paper. The size of text is an estimate.
+- That an old seed still gives its old figures and answers. test/seeds.py tries 15 recorded sheets.
+  The key's routes and looks aren't recorded, so a key that's made again may be drawn differently.
+
+slow/many_seeds.sh runs those two scripts on about 150 sheets each.
