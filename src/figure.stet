@@ -50,7 +50,11 @@ pub fn Figure.of(shapes: [Curve]) -> Figure {
 
 pub fn Figure.is_junction(self, point: Size) -> Bool { @network.lines_meeting_at(point) > 2 }
 
-pub fn Figure.odd_count(self) -> Int { @network.odd_points().size }
+pub fn Figure.odd_count(self) -> Int {
+  claim result == @network.odd_points().size
+
+  @network.odd_points().size
+}
 
 fn has_crowded_points(points: [Point]) -> Bool {
   claim result == not are_well_spaced(points)
