@@ -33,6 +33,6 @@
 - The designs have more lines from row to row. Different seeds can share a design, mostly on `easy`.
 - In the key, a stroke's dot and its last arrow touch no stroke that passes by, and a junction's
   count touches no stroke.
-- Figures are at least 6 mm from each other, no text runs into a figure or other text, and nothing is
-  within 10 mm of the paper's edge.
+- Figures are at least 6 mm from each other, no text runs into a figure or other text, and nothing
+  is within 10 mm of the paper's edge.
 - Running again with the same level and seed replaces that sheet's two files.

@@ -25,7 +25,8 @@ def check_figure(figure):
 
 
 def check_lines_apart(figure):
-    for (one, ends), (other, other_ends) in itertools.permutations(zip(figure.lines, figure.ends), 2):
+    lines = zip(figure.lines, figure.ends)
+    for (one, ends), (other, other_ends) in itertools.permutations(lines, 2):
         forks = set(ends) & set(other_ends)
         for point in one[::2]:
             if gap(point, other[::16]) < 8:  # This is only for speed.

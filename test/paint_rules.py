@@ -64,7 +64,8 @@ def check_key_paint(figure, group):
             assert abs(corners[1] - corners[2]) > 1.5, "an arrow is too narrow to see"
 
     for junction in figure.points:
-        check_crossings(picture, [turn for turn in turns if abs(turn[0][0] - junction) < TURN_REACH])
+        here = [(points, color) for points, color in turns if gap(junction, points) < TURN_REACH]
+        check_crossings(picture, here)
     check_rings(picture, group, turns)
     check_ends(group)
 
@@ -121,7 +122,8 @@ def check_rings(picture, group, turns):
     for ring in rings:
         inside = [point for radius in [0.5, 1.5, 2.5] for point in circle(center_of(ring), radius)]
         seen = [picture.color_at(point) for point in inside]
-        assert PAPER not in seen and seen.count(ring.get("fill")) > len(seen) / 3, "a ring is hidden"
+        assert PAPER not in seen, "a ring is cut through"
+        assert seen.count(ring.get("fill")) > len(seen) / 3, "a ring is hidden"
 
     # A smear of a ring's color would mark an even junction as odd.
     centers = [center_of(ring) for ring in rings]

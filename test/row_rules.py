@@ -11,7 +11,7 @@ def strokes_of(figure):
 
 def check_row(index, figures, groups):
     strokes = [strokes_of(figure) for figure in figures]
-    assert len(set(strokes)) == 3 and 1 in strokes, "the row's stroke counts aren't as they should be"
+    assert len(set(strokes)) == 3 and 1 in strokes, "the row's stroke counts are wrong"
     assert len(figures[strokes.index(1)].odd) == (2 if index else 0), "the wrong one-stroke figure"
     pictured = [(figure, Picture(group)) for figure, group in zip(figures, groups)]
     for (a, picture_a), (b, picture_b) in itertools.combinations(pictured, 2):
