@@ -44,10 +44,19 @@ def ink_box(elements):
                   for box in shape.boxes())
 
 
+def check_true_size(page):
+    """Every other rule measures in the page's units, so one has to be a millimeter on paper."""
+    size = [page.get(name) for name in ["width", "height", "viewBox", "transform", "style"]]
+    assert size == ["210mm", "297mm", "0 0 210 297", None, None], "it isn't A4 in millimeters"
+
+    # Any other style could resize or repaint things behind the back of these checks.
+    styles = ["".join(each.text.split()) for each in page.iter() if tag_of(each) == "style"]
+    assert styles == ["@page{size:A4;margin:0}"], "a browser wouldn't print it at its true size"
+
+
 def check_layout(page, sheet_name):
-    size = [page.get(name) for name in ["width", "height", "viewBox", "transform"]]
-    assert size == ["210mm", "297mm", "0 0 210 297", None], "it isn't A4 in millimeters"
-    _title, paper, *content = page
+    check_true_size(page)
+    paper, *content = [element for element in page if tag_of(element) not in ["title", "style"]]
     assert tag_of(paper) == "rect" and paper.get("fill") == "#fff", "the paper isn't white"
     groups = [element for element in content if tag_of(element) == "g"]
     texts = [element for element in content if tag_of(element) == "text"]
