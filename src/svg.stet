@@ -34,14 +34,20 @@ pub fn text(words: Str, at: Point, font: Font) -> Html {
     """
 }
 
-// A white A4 page, whose unit is the millimeter.
+// A white A4 page, whose unit is the millimeter. Without the `@page` rule, a browser would shrink
+// it to fit inside margins of its own.
 pub fn document(title: Str, content: [Html]) -> Text {
-  page: Html = """
-    <svg xmlns="http://www.w3.org/2000/svg" width="210mm" height="297mm" viewBox="0 0 210 297" font-family="Helvetica, Arial, sans-serif" stroke-linecap="round" stroke-linejoin="round">
+  body: Html = """
     <title>{title}</title>
     <rect width="210" height="297" fill="#fff"/>
-    {content}</svg>
+    {content}
+    """
+
+  // This is plain text, since Html allows no style inside an svg. All the data is in `body`.
+  """
+    <svg xmlns="http://www.w3.org/2000/svg" width="210mm" height="297mm" viewBox="0 0 210 297" font-family="Helvetica, Arial, sans-serif" stroke-linecap="round" stroke-linejoin="round">
+    <style>@page \{ size: A4; margin: 0 }</style>
+    {body.xml()}</svg>
 
     """
-  page.xml()
 }
