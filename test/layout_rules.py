@@ -93,5 +93,9 @@ def check_numbers(group):
         for band in bands:
             nearest = min(space_between(core, box_around([point], 0)) for point in band.points)
             assert nearest > 0.4 + band.reach, "a count touches a stroke"
+        for arrows in of_class(group, "arrows"):
+            corners = [corner for shape in shapes_of(arrows) for corner in shape.corners]
+            nearest = min(space_between(core, box_around([corner], 0)) for corner in corners)
+            assert nearest > 0.4, "a count touches an arrow"
     for a, b in itertools.combinations(numbers, 2):
         assert space_between(a, b) > 0.5, "two counts read as one number"
