@@ -1,10 +1,11 @@
 """The rules for where things are on a page."""
+import cmath
 import itertools
 import math
 import re
 
-from paint import Box, box_around, shapes_of
-from reader import of_class, tag_of
+from paint import PAPER, Box, Picture, shapes_of
+from reader import of_class, spread, tag_of
 
 # Printers leave this much of the paper blank, in millimeters.
 PRINTABLE = Box(10, 10, 200, 287)
@@ -84,18 +85,19 @@ def check_layout(page, sheet_name):
 
 
 def check_numbers(group):
-    """The count beside a ring has to be clear of the strokes and of the other counts."""
+    """The count beside a ring has to be on bare paper, and clear of the other counts."""
     *numbers, _label, _caption = [box_of_text(each) for each in group if tag_of(each) == "text"]
-    bands = [shape for stroke in of_class(group, "stroke") for shape in shapes_of(stroke)]
+    picture = Picture(group)
     for box in numbers:
-        # A digit doesn't fill the corners of its box, so they're rounded off.
-        core = Box(box.left + 0.4, box.top + 0.4, box.right - 0.4, box.bottom - 0.4)
-        for band in bands:
-            nearest = min(space_between(core, box_around([point], 0)) for point in band.points)
-            assert nearest > 0.4 + band.reach, "a count touches a stroke"
-        for arrows in of_class(group, "arrows"):
-            corners = [corner for shape in shapes_of(arrows) for corner in shape.corners]
-            nearest = min(space_between(core, box_around([corner], 0)) for corner in corners)
-            assert nearest > 0.4, "a count touches an arrow"
+        colors = {picture.color_at(point) for point in points_of_digit(box)}
+        assert colors == {PAPER}, "a count touches other ink"
     for a, b in itertools.combinations(numbers, 2):
         assert space_between(a, b) > 0.5, "two counts read as one number"
+
+
+def points_of_digit(box):
+    """A digit doesn't fill the corners of its box, so they're rounded off."""
+    core = Box(box.left + 0.4, box.top + 0.4, box.right - 0.4, box.bottom - 0.4)
+    return [complex(x, y) + cmath.rect(0.4, math.tau * i / 32) for i in range(32)
+            for x in spread(lambda t: core.left + t * (core.right - core.left), 1)
+            for y in spread(lambda t: core.top + t * (core.bottom - core.top), 1.5)]

@@ -18,7 +18,7 @@ from paint_rules import check_key_paint, check_puzzle_paint
 from reader import Figure, groups
 from row_rules import check_orders, check_row, strokes_of
 
-# On these, a dot once lay on a stroke that passed by, or a count on a turn.
+# On these, a dot once lay on a stroke that passed by, or a count on a turn or an arrow.
 ONCE_WRONG = [("easy", 7), ("medium", 51), ("easy", 90), ("medium", 92)]
 
 
