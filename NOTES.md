@@ -31,8 +31,10 @@
   no odd junctions in the first row, and two in the other rows.
 - In the second row, the design itself takes several strokes, so that neatness is no clue.
 - The designs have more lines from row to row. Different seeds can share a design, mostly on `easy`.
-- In the key, a stroke's dot and its last arrow touch no stroke that passes by, and a junction's
-  count touches no stroke.
+- In the key, a stroke's dot and its last arrow touch no stroke that passes by.
+- A junction's count touches no other ink. Where it has no room at its usual 3 mm, it's made smaller,
+  down to 1.8 mm. If even that has no room, it goes in the clearest place.
 - Figures are at least 6 mm from each other, no text runs into a figure or other text, and nothing
   is within 10 mm of the paper's edge.
+- A browser prints each page at its true size, on one sheet of A4.
 - Running again with the same level and seed replaces that sheet's two files.

@@ -26,8 +26,15 @@ const arrow_length = 1.9
 const arrow_width = 1.8
 pub const dot_radius = 0.95
 
-// Each `path` has SVG path commands. The last arrow is the stroke's end.
-pub data Brushwork { start: Point, path: Text, passes: List<Pass>, arrows: List<Arrow> }
+// Each `path` has SVG path commands. `turns` has chords that follow every turn, at a junction or a
+// corner. The last arrow is the stroke's end.
+pub data Brushwork {
+  start: Point,
+  path: Text,
+  turns: List<Curve>,
+  passes: List<Pass>,
+  arrows: List<Arrow>,
+}
 
 // The part of a stroke that goes through a junction. `chords` follow its path closely.
 pub data Pass { junction: Size, path: Text, chords: List<Curve> }
@@ -102,11 +109,13 @@ fn ink_beside(figure: Figure, leaving: Step, works: [Brushwork]) -> List<Curve> 
 
 fn Brushwork.of(figure: Figure, stroke: Stroke, gaps: Gaps) -> Brushwork {
   runs = runs_between_turns(figure, stroke, gaps)
-  var path = "M{coordinates(runs[0].at(0.0))}", passes = List<Pass>(), arrows = List<Arrow>()
+  var path = "M{coordinates(runs[0].at(0.0))}"
+  var turns = List<Curve>(), passes = List<Pass>(), arrows = List<Arrow>()
   for i, run in runs {
     if i > 0 {
       bend = turn(runs[i - 1], run)
       path.add(bend.command())
+      turns += bend.chords()
       point = stroke.steps[i].start(figure.network)
       if figure.is_junction(point) {
         alone = "M{coordinates(bend.leave)}{bend.command()}"
@@ -127,7 +136,7 @@ fn Brushwork.of(figure: Figure, stroke: Stroke, gaps: Gaps) -> Brushwork {
     }
   }
 
-  Brushwork { start: runs[0].at(0.0), path, passes, arrows }
+  Brushwork { start: runs[0].at(0.0), path, turns, passes, arrows }
 }
 
 // The stroke's curves, each shortened at both ends.

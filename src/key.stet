@@ -4,7 +4,7 @@ import math { tau }
 import vectors { vec2 }
 import ./brush { Arrow, Brushwork, Pass, brushworks, dot_radius, stroke_width }
 import ./figure { Figure }
-import ./geometry { Curve, Point, distance, polar }
+import ./geometry { Curve, Point, polar, polygon }
 import ./page { Wording }
 import ./puzzle { Puzzle }
 import ./sheet { Sheet }
@@ -28,11 +28,16 @@ const wording = Wording {
 const colors: List<Text> = ["#0072b2", "#d55e00", "#009e73", "#882255"]
 
 const ring_radius = 2.9
+const ring_edge = 0.3
+const ring_reach = ring_radius + ring_edge / 2.0
 const ring_fill = "#fff0a0"
-const count_font = Font { size: 3.0, anchor: "middle", weight: "bold" }
 
-// How far a digit reaches from its middle, sideways and up or down.
-const digit_reach = vec2(0.8, 1.1)
+// A count takes the first of these font sizes that leaves `count_margin` of blank paper around it.
+const count_sizes: List<F64> = [3.0, 2.6, 2.2, 1.8]
+const count_margin = 0.1
+
+// How far a digit reaches from its middle, sideways and up or down, as parts of its font size.
+const digit_reach = vec2(0.28, 0.36)
 
 pub fn draw(sheet: Sheet) -> Text {
   page.lay_out(sheet, wording, picture, puzzle => puzzle.answer())
@@ -57,7 +62,7 @@ fn picture(puzzle: Puzzle) -> Html {
 
 fn ring(center: Point) -> Html {
   """
-    <circle class="odd" cx="{number(center.x)}" cy="{number(center.y)}" r="{number(ring_radius)}" fill="{ring_fill}" stroke="#d9a400" stroke-width="0.3"/>
+    <circle class="odd" cx="{number(center.x)}" cy="{number(center.y)}" r="{number(ring_radius)}" fill="{ring_fill}" stroke="#d9a400" stroke-width="{number(ring_edge)}"/>
 
     """
 }
@@ -92,40 +97,75 @@ fn arrowhead(arrow: Arrow) -> Text {
   "M{coordinates(tip)}L{coordinates(left)}L{coordinates(right)}Z"
 }
 
+// Ink that a count has to keep off: a line with its width, or a disc.
+type Blot = band(curve: Curve, width: F64) | disc(center: Point, radius: F64)
+
+// Where a count is written, and how large.
+data Spot { middle: Point, font_size: F64 }
+
+// This is larger than the digit, so that two counts can't read as one number.
+fn Spot.blot(self) -> Blot { :disc(@middle, 0.7 * @font_size) }
+
+// The blank paper between the count and the nearest ink. It's negative if they overlap.
+fn Spot.room(self, ink: [Blot]) -> F64 {
+  gaps = ink.map(blot => {
+    (nearest, reach) = match blot {
+      :band(curve, width) => (curve.at(curve.nearest_place(@middle)), width / 2.0)
+      :disc(center, radius) => (center, radius)
+    }
+
+    toward = nearest - @middle
+    toward.length() - reach - @font_size * toward.normalize_or_zero().abs().dot(digit_reach)
+  })
+
+  gaps.min_by(gap => gap) else panic("a figure has lines")
+}
+
+// What a stroke adds to the figure's lines. A turn cuts its corner, and the marks stand out.
+fn blots_of(work: Brushwork) -> List<Blot> {
+  edges = work.arrows.flat_map(arrow => polygon(arrow.corners()))
+  work.turns.map(chord => Blot.band(chord, stroke_width))
+    + edges.map(edge => Blot.band(edge, 0.0))
+    + [Blot.disc(work.start, dot_radius)]
+}
+
 // Writes the number of lines beside each odd junction.
 fn counts(figure: Figure, works: [Brushwork]) -> List<Html> {
-  // A pass cuts its corner, so it can reach where the figure has no line.
-  ink = figure.curves + works.flat_map(work => work.passes).flat_map(pass => pass.chords)
   odd = figure.network.odd_points()
-  var labels = List<Html>(), taken = List<Point>()
+  var labels = List<Html>(), ink = works.flat_map(work => blots_of(work))
+  ink += figure.curves.map(curve => Blot.band(curve, stroke_width))
   for point in odd {
-    other_rings = odd.filter(other => other != point).map(other => figure.points[other])
-    spot = clearest_spot(ink, figure.points[point], other_rings, taken)
-    taken.push(spot)
-    baseline = spot + vec2(0.0, 0.36 * count_font.size)
-    labels.push(svg.text("{figure.network.lines_meeting_at(point)}", baseline, count_font))
+    other_rings =
+      odd.filter(other => other != point).map(other => Blot.disc(figure.points[other], ring_reach))
+    spot = spot_for_count(other_rings + copy ink, figure.points[point])
+    ink.push(spot.blot())
+    baseline = spot.middle + vec2(0.0, digit_reach.y * spot.font_size)
+    font = Font { size: spot.font_size, anchor: "middle", weight: "bold" }
+    labels.push(svg.text("{figure.network.lines_meeting_at(point)}", baseline, font))
   }
 
   labels
 }
 
-// Returns the place around a junction's ring that's farthest from ink, rings and other numbers.
-fn clearest_spot(ink: [Curve], junction: Point, rings: [Point], numbers: [Point]) -> Point {
-  // A spot that's farther out than this could run into the next figure's numbers.
-  spots = List
-    .filled_by(36, i => junction + polar(ring_radius + 1.5, tau * F64(i) / 36.0))
-    .filter(spot => spot.x.abs() <= 29.5)
-  best = spots.max_by(spot => {
-    gaps = ink.map(curve => room_for_digit(curve, spot))
-      + rings.map(center => distance(center, spot) - ring_radius - digit_reach.y)
-      + numbers.map(other => distance(other, spot) - count_font.size / 2.0 - digit_reach.y)
-    gaps.min_by(gap => gap) else panic("a figure has lines")
-  })
+fn spot_for_count(ink: [Blot], junction: Point) -> Spot {
+  for font_size in count_sizes {
+    spot = clearest_spot(ink, junction, font_size)
+    if spot.room(ink) >= count_margin { return spot }
+  }
 
-  best else panic("a junction is inside its figure's square")
+  // A count that touches something is better than no key.
+  clearest_spot(ink, junction, count_sizes[count_sizes.size - 1])
 }
 
-fn room_for_digit(curve: Curve, spot: Point) -> F64 {
-  toward = curve.at(curve.nearest_place(spot)) - spot
-  toward.length() - toward.normalize_or_zero().abs().dot(digit_reach)
+// Returns the place around a junction's ring that's farthest from the ink.
+fn clearest_spot(ink: [Blot], junction: Point, font_size: F64) -> Spot {
+  // From here, even a digit's corner stays off its own ring.
+  radius = ring_reach + font_size * digit_reach.length()
+
+  // A spot that's farther out than this could run into the next figure's numbers.
+  spots = List
+    .filled_by(72, i => junction + polar(radius, tau * F64(i) / 72.0))
+    .filter(middle => middle.x.abs() <= 29.5)
+    .map(middle => Spot { middle, font_size })
+  spots.max_by(spot => spot.room(ink)) else panic("a junction is inside its figure's square")
 }

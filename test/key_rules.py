@@ -104,7 +104,9 @@ def check_marks(figure, group):
     *numbers, _name, caption = [element for element in group if element.tag.endswith("text")]
     for ring, number in zip(rings, numbers, strict=True):
         assert int(number.text) == figure.counts[ring], "a count is wrong"
-        place = complex(float(number.get("x")), float(number.get("y")) - 1.08)
+        size, x, y = (float(number.get(name)) for name in ["font-size", "x", "y"])
+        assert size >= 1.8, "a count is too small to read"
+        place = complex(x, y - 0.36 * size)
         assert gap(place, rings) == abs(place - ring), "a count is nearer to another ring"
     stated = [int(word) for word in re.findall(r"\d+", caption.text)]
     assert stated == [len(of_class(group, "stroke")), len(figure.odd)], "the caption is wrong"

@@ -19,7 +19,7 @@ from reader import Figure, groups
 from row_rules import check_orders, check_row, strokes_of
 
 # On these, a dot once lay on a stroke that passed by, or a count on a turn or an arrow.
-ONCE_WRONG = [("easy", 7), ("medium", 51), ("easy", 90), ("medium", 92)]
+ONCE_WRONG = [("easy", 7), ("medium", 51), ("easy", 90), ("medium", 92), ("hard", 495)]
 
 
 @contextlib.contextmanager
