@@ -29,8 +29,9 @@ between them. They don't show that this list matches the shapes, or that the pag
 they show that the search ever finds a sheet, only what's true of one that it finds.
 
 **Proved**
-- No way of drawing a figure without retracing takes fewer strokes than the answer has. That's half
-  as many strokes as it has odd junctions, or one if it has none.
+- No way of drawing a figure a whole line at a time, without retracing, takes fewer strokes than the
+  answer has. That's half as many strokes as it has odd junctions, or one if it has none. That it
+  doesn't help to lift the pencil partway along a line is only tested.
 - The list of odd junctions has all the points where an odd number of lines meet, and no others.
 - The designs have more lines from row to row, and each level keeps to its lines and strokes above.
 - The second row's design has at least four odd junctions. That it's one of the row's figures is

@@ -55,3 +55,20 @@ test "needs as many strokes as a search of every drawing" (pairs: FewPairs, tast
   expect is_cover(network, strokes)
   expect strokes.size == fewest_by_search(network, (1 << pairs.size) - 1, none, edit known)
 }
+
+// Cutting each line in two doubles the lines that the search has to try.
+type FewerPairs = List<(PointName, PointName)> where it.size <= 5
+
+// The proofs are about strokes made of whole lines, but a child can stop anywhere.
+test "lifting the pencil in the middle of a line saves no strokes" (pairs: FewerPairs) {
+  network = small_network(pairs)
+  if not network.is_connected() { return }
+  var halves = List<(Int, Int)>(), known = Map<(Int, Int?), Int>()
+  for i, line in network.lines {
+    middle = network.point_count + i
+    halves += [(Int(line.from), middle), (middle, Int(line.to))]
+  }
+
+  fewest = fewest_by_search(network_of(halves), (1 << halves.size) - 1, none, edit known)
+  expect any_strokes(network).size == fewest
+}
