@@ -6,6 +6,9 @@
   It is taken to be under 6 mm on the printed A4 page, about the width of a pencil.
 - **Is a loose end a junction?** One line meets there, which is odd, but a child wouldn't call it a
   junction and would then miss the rule. So no figure has a loose end.
+- **Has anyone kept a sheet that was made before commit 94ea510?** That mend broke rule 7 for rare
+  seeds: of 600 on each level, `easy 494` now gives other puzzles. Today's are kept, since going back
+  would do the same to newer sheets. The commit before it can still make the older key.
 
 ## Rules that must always hold
 

@@ -57,7 +57,7 @@ they show that the search ever finds a sheet, only what's true of one that it fi
   - that strokes, dots, arrows and rings still show once everything is painted, and that strokes go
     over and under each other without merging
   - that figures and text keep apart and fit the paper. The size of text is an estimate.
-- That an old seed still gives its old figures and answers. test/seeds.py tries 15 recorded sheets.
+- That an old seed still gives its old figures and answers. test/seeds.py tries 16 recorded sheets.
   The key's routes and looks aren't recorded, so a key that's made again may be drawn differently.
 
 slow/many_seeds.sh runs those two scripts on about 150 sheets each.

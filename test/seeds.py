@@ -14,7 +14,7 @@ import subprocess
 import sys
 import xml.etree.ElementTree as xml
 
-QUICK_COUNT = 15
+QUICK_COUNT = 16
 
 
 def fingerprint(level, seed):

@@ -1,3 +1,4 @@
+easy 494 9d3a0feb3f4e6e5b
 easy 7 040765b1595f73e3
 medium 7 406dc1cf3bc1b3d4
 hard 7 1e606b291101fecf
