@@ -16,7 +16,8 @@ That saves two A4 pages, `sheets/easy-7-puzzles.svg` and `sheets/easy-7-key.svg`
 answers. Open the pages in a browser to print them.
 
 - `--level` is `easy` (designs of 9 to 20 lines, up to 3 strokes), `medium` (16 to 30 lines, up to 4
-  strokes) or `hard` (26 to 43 lines, up to 4 strokes). It's `medium` if you leave it out.
+  strokes) or `hard` (26 to 43 lines, up to 4 strokes). It's `medium` if you leave it out. Where
+  shapes lie along each other, one line on the page can count as several.
 - `--seed` is a whole number from 0 up. Leave it out to get a new sheet. The level and the seed are
   printed on both pages, so you can make a lost key again.
 
@@ -34,6 +35,8 @@ they show that the search ever finds a sheet, only what's true of one that it fi
   doesn't help to lift the pencil partway along a line is only tested.
 - The list of odd junctions has all the points where an odd number of lines meet, and no others.
 - The designs have more lines from row to row, and each level keeps to its lines and strokes above.
+  Those are the lines in the program's list. A reader may count fewer, and then neither rule about
+  lines need hold. That a row's figures are made from its design is only tested.
 - The second row's design has at least four odd junctions. That it's one of the row's figures is
   only tested.
 - A one-stroke figure has no odd junctions in the first row, and two in the other rows.
@@ -56,8 +59,11 @@ they show that the search ever finds a sheet, only what's true of one that it fi
   - that each turn in the key is smooth and stays by its junction
   - that strokes, dots, arrows and rings still show once everything is painted, and that strokes go
     over and under each other without merging
-  - that figures and text keep apart and fit the paper. The size of text is an estimate.
+  - that figures and text keep apart and fit the paper, and that a junction's count touches no other
+    ink. The size of text is an estimate.
+  - that each page asks to be printed on A4 at its true size
 - That an old seed still gives its old figures and answers. test/seeds.py tries 16 recorded sheets.
   The key's routes and looks aren't recorded, so a key that's made again may be drawn differently.
 
-slow/many_seeds.sh runs those two scripts on about 150 sheets each.
+slow/many_seeds.sh runs those two scripts on about 150 sheets each. slow/printing.py prints a sheet
+from Chromium and measures it. No other browser has been tried.

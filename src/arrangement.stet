@@ -3,7 +3,7 @@ import ./geometry { Curve, Point, crossings, is_same_point }
 import ./network { Line, Network }
 
 // `points` and `curves` give the shape of each of the network's points and lines. A point is a
-// junction, a corner or the end of a curve.
+// junction, a corner or the end of a curve. That end may lie along another curve, and not show.
 pub data Arrangement { network: Network, points: List<Point>, curves: List<Curve> }
   where points.size == network.point_count and curves.size == network.lines.size
 

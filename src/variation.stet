@@ -2,7 +2,7 @@
 //
 // A piece changes the count at both of its ends by one. So a piece between two even points makes
 // two more odd ones, and a piece between two odd points makes two fewer, whether it's added or
-// removed. A child therefore can't tell the harder figure by its having more lines.
+// removed. So the harder figure needn't have more lines, though it more often does.
 import random { Rng }
 import ./figure { Figure }
 import ./geometry { Curve, Point, distance, segment }
