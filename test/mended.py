@@ -19,6 +19,9 @@ SHEETS = [
     ("easy", 494, "640 624 246", ["bcfecabb", "7777bcd3", "aeb4df73"]),
 ]
 
+# The fingerprints of the rows that mustn't be handed out.
+FAULTY = {"df08f440"}
+
 
 def output_for(level, seed, odd_counts):
     lines = [f"Saved {level}-{seed}-{page}.svg" for page in ["puzzles", "key"]]
@@ -42,4 +45,5 @@ for level, seed, odd_counts, recorded in SHEETS:
     printed = subprocess.run(command, check=True, capture_output=True, text=True).stdout
     assert printed == output_for(level, seed, odd_counts), f"{level} {seed} has other answers"
     for number, (row, expected) in enumerate(zip(row_fingerprints(level, seed), recorded), 1):
+        assert row not in FAULTY, f"{level} {seed} still has its faulty row {number}"
         assert expected in [None, row], f"{level} {seed} has other figures in row {number}"
