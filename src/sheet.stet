@@ -24,6 +24,7 @@ pub type Sheet { pub readonly level: Level, pub readonly seed: u64, pub readonly
   // The designs have more lines from row to row.
   claim @rows[0].design.curves.size < @rows[1].design.curves.size < @rows[2].design.curves.size
   claim every row in @rows { suits(@level, row) }
+  claim every row in @rows { is_traceable(row) }
   // The second row's design has too many odd junctions for one stroke.
   claim @rows[1].design.odd_count() >= 4
   // A one-stroke figure has no odd junctions in the first row, and two in the others.
@@ -45,6 +46,16 @@ spec fn suits(level: Level, row: Row) -> Bool {
 
   min_lines <= row.design.curves.size <= max_lines
     and every puzzle in row.puzzles { puzzle.strokes.size <= max_strokes }
+}
+
+// No circle or part of one is too small to trace. The radius is spelled out, so that this doesn't
+// depend on the code that it judges.
+spec fn is_traceable(row: Row) -> Bool {
+  every puzzle in row.puzzles {
+    every curve in puzzle.figure.curves {
+      if curve is :arc(arc) { arc.radius >= 2.0 }
+    }
+  }
 }
 
 // `odd_counts` has the number of odd junctions for each figure of a row, from lowest to highest.

@@ -22,6 +22,7 @@ def check_figure(figure):
     for one, other in itertools.combinations(filter(None, middles), 2):
         assert all(gap(point, other) > 1.2 for point in one), "two lines touch between junctions"
     check_lines_apart(figure)
+    check_circles(figure)
 
 
 def check_lines_apart(figure):
@@ -39,3 +40,16 @@ def check_lines_apart(figure):
     for (end, heading), (other_end, other_heading) in itertools.combinations(leaving, 2):
         if end == other_end:
             assert angle_between(heading, other_heading) > math.radians(25), "a fork is too narrow"
+
+
+def check_circles(figure):
+    radii = [piece.radius for piece in figure.pieces if piece.command == "A"]
+    assert all(radius >= 2 for radius in radii), "a circle is too small to trace"
+
+    # These are the directions at the point itself, so a circle's size makes no difference. One of
+    # 2 mm turns by 14 degrees in the stretch that check_lines_apart measures, so 25 may be only 11.
+    leaving = [way for piece in figure.pieces for way in
+               [(piece.points[0], piece.first_heading), (piece.points[-1], -piece.last_heading)]]
+    for (start, heading), (other_start, other_heading) in itertools.combinations(leaving, 2):
+        if abs(start - other_start) < 0.02:
+            assert angle_between(heading, other_heading) > math.radians(10), "a circle grazes"

@@ -21,6 +21,9 @@ from row_rules import check_orders, check_row, strokes_of
 # On these, a dot once lay on a stroke that passed by, or a count on a turn or an arrow.
 ONCE_WRONG = [("easy", 7), ("medium", 51), ("easy", 90), ("medium", 92), ("hard", 495)]
 
+# Each of these has a row that's replaced.
+MENDED = [("hard", 996), ("hard", 1116)]
+
 
 @contextlib.contextmanager
 def about(place):
@@ -63,6 +66,6 @@ def check_pages(level, seed, pages, printed):
 
 if __name__ == "__main__":
     seeds = [*range(int(sys.argv[1]) if len(sys.argv) > 1 else 3), 2**64 - 1]
-    sheets = {*itertools.product(["easy", "medium", "hard"], seeds), *ONCE_WRONG}
+    sheets = {*itertools.product(["easy", "medium", "hard"], seeds), *ONCE_WRONG, *MENDED}
     with multiprocessing.Pool(4) as pool:
         check_orders(pool.starmap(check_sheet, sorted(sheets), chunksize=1))

@@ -8,8 +8,9 @@ STEP = 0.25  # Curves become lists of points, which are at most this many millim
 
 
 # What one command of a path draws, and the directions in which it starts and ends. Points and
-# directions are complex numbers.
-Piece = collections.namedtuple("Piece", "command points first_heading last_heading")
+# directions are complex numbers. Only an arc has a radius.
+Piece = collections.namedtuple(
+    "Piece", "command points first_heading last_heading radius", defaults=[None])
 
 
 def pieces(path):
@@ -42,7 +43,7 @@ def arc(start, end, radius, is_clockwise):
     sweep = cmath.phase((end - center) / (start - center))
     points = spread(
         lambda t: center + (start - center) * cmath.exp(1j * sweep * t), abs(sweep) * radius)
-    return Piece("A", points, turn * (start - center), turn * (end - center))
+    return Piece("A", points, turn * (start - center), turn * (end - center), radius)
 
 
 def bezier(a, b, c, d):
@@ -83,12 +84,13 @@ class Figure:
 
     def __init__(self, group):
         [path] = of_class(group, "figure")
-        self.lines, self.points = [], []
-        for command, points, _, _ in pieces(path.get("d")):
-            if command == "M":
-                self.lines.append(points)
+        self.lines, self.pieces, self.points = [], [], []
+        for piece in pieces(path.get("d")):
+            if piece.command == "M":
+                self.lines.append(piece.points)
             else:
-                self.lines[-1] += points[1:]
+                self.lines[-1] += piece.points[1:]
+                self.pieces.append(piece)
         self.ends = [(self.point(line[0]), self.point(line[-1])) for line in self.lines]
         self.counts = {p: sum(ends.count(p) for ends in self.ends) for p in self.points}
         self.odd = [point for point in self.points if self.counts[point] % 2]
