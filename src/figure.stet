@@ -13,6 +13,10 @@ const min_line_gap = 4.0
 // That's an angle of about 26 degrees, so it also rules out shapes that only graze each other.
 const min_spread = 0.44
 
+// A smaller circle is too small to trace. It may also graze a line unnoticed, since it can curl
+// away before the first place where `min_spread` is measured.
+const min_radius = 2.0
+
 // With more lines than this, a junction is hard to count, and a tangle in the key.
 const max_lines_meeting = 6
 
@@ -54,6 +58,12 @@ pub fn Figure.odd_count(self) -> Int {
   claim result == @network.odd_points().size
 
   @network.odd_points().size
+}
+
+// `Figure.of` mustn't reject these, since that would change the random draws that follow, and so
+// the good rows of old seeds. A sheet replaces a row that has one.
+pub fn Figure.has_speck(self) -> Bool {
+  @curves.any(curve => curve is :arc(arc) and not arc.radius >= min_radius)
 }
 
 fn has_crowded_points(points: [Point]) -> Bool {

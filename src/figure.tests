@@ -48,3 +48,38 @@ test "six lines may meet at a junction, but not seven" {
   expect Figure.of(six).odd_count() == 6
   expect Figure.of(six + [rule(20.0, 20.0, 40.0, 20.0)]) fails Flaw.busy_junction
 }
+
+// A square with a circle outside it, whose one junction is the square's corner.
+fn bauble(radius: F64) -> Figure {
+  offset = -radius * 0.5.sqrt()
+  Figure.of(square(0.0, 0.0, 40.0) + [ring(offset, offset, radius)])
+}
+
+test "a circle with one junction is fine, down to a radius of 2 mm" {
+  expect not bauble(each(2.0, 3.4, 12.0)).has_speck()
+  expect bauble(each(0.2, 1.5, 1.99)).has_speck()
+}
+
+fn can_be_on_a_sheet(shapes: [Curve]) -> Bool {
+  figure = Figure.of(shapes) catch _ { return false }
+  not figure.has_speck()
+}
+
+// Here a circle touches a square, and another circle from outside and from inside.
+fn can_graze(radius: F64, other_radius: F64) -> Bool {
+  can_be_on_a_sheet([ring(-radius, 0.0, radius)] + square(0.0, -20.0, 40.0))
+    or can_be_on_a_sheet([ring(-radius, 0.0, radius), ring(other_radius, 0.0, other_radius)])
+    or can_be_on_a_sheet([ring(radius, 0.0, radius), ring(27.0, 0.0, 27.0)])
+}
+
+// In hundredths of a millimeter.
+type Radius = Int where 10 <= it <= 2600
+
+test "no circle of any size can graze a line or a circle" (one: Radius, other: Radius) {
+  expect not can_graze(F64(one) / 100.0, F64(other) / 100.0)
+}
+
+test "nor can the circles that curl away fastest, on either side of 2 mm" {
+  radius = F64(each(150..250)) / 100.0
+  expect not can_graze(radius, radius) and not can_graze(radius, 2.0)
+}

@@ -1,4 +1,5 @@
 // Chooses the puzzles for one page: three rows of three look-alikes.
+import arrays
 import random { Rng }
 import ./design { try_design }
 import ./figure { Figure }
@@ -59,41 +60,49 @@ spec fn is_traceable(row: Row) -> Bool {
 }
 
 // `odd_counts` has the number of odd junctions for each figure of a row, from lowest to highest.
-// The design that they're made from has at least `min_design_odd`.
-data RowPlan { odd_counts: [Size; 3], min_design_odd: Size }
+// The design that they're made from has at least `min_design_odd`, and a number of lines in range.
+data RowPlan { odd_counts: [Size; 3], min_design_odd: Size, min_lines: Size, max_lines: Size }
+
+spec fn follows(row: Row, plan: RowPlan) -> Bool {
+  plan.min_lines <= row.design.curves.size <= plan.max_lines
+    and row.design.odd_count() >= plan.min_design_odd
+    and every puzzle in row.puzzles { plan.odd_counts.has(puzzle.figure.odd_count()) }
+}
 
 // To find the rule, children have to see one stroke both with no odd junctions and with two.
 fn row_plans(level: Level, edit rng: Rng) -> [RowPlan; 3] {
   last_counts: [Size; 3] = if level is :easy { [2, 4, 6] } else { [2, 2 * rng.between(2, 3), 8] }
   [
-    RowPlan { odd_counts: [0, 4, 6], min_design_odd: 0 },
+    row_plan(level, 0, [0, 4, 6], min_design_odd: 0),
     // Here the symmetrical figure takes several strokes, so that neatness is no clue.
-    RowPlan { odd_counts: [2, 4, 6], min_design_odd: 4 },
-    RowPlan { odd_counts: last_counts, min_design_odd: 0 },
+    row_plan(level, 1, [2, 4, 6], min_design_odd: 4),
+    row_plan(level, 2, last_counts, min_design_odd: 0),
   ]
 }
 
+fn row_plan(level: Level, index: Size, odd_counts: [Size; 3], min_design_odd: Size) -> RowPlan {
+  min_lines = level.min_lines + index * level.row_range
+  RowPlan { odd_counts, min_design_odd, min_lines, max_lines: min_lines + level.row_range - 1 }
+}
+
+// All three rows are drafted before any is judged, so that replacing one leaves the others as they
+// are on sheets that teachers have printed.
 pub fn Sheet.make(level: Level, seed: u64) -> Sheet {
   claim result.level == level and result.seed == seed
 
-  var rng = random.stream(seed, Int(level)), rows = List<Row>()
-  for index, plan in row_plans(level, edit rng) {
-    min_lines = level.min_lines + index * level.row_range
-    rows.push(make_row(plan, min_lines, min_lines + level.row_range - 1, edit rng))
-  }
-
-  Sheet { level, seed, rows }
+  var rng = random.stream(seed, Int(level))
+  plans = row_plans(level, edit rng)
+  drafts = arrays.map(plans, plan => make_row(plan, edit rng))
+  Sheet { level, seed, rows: mended(drafts, plans, edit rng) }
 }
 
 // Most designs don't suit, so this can take a few hundred attempts, and a second or two.
-fn make_row(plan: RowPlan, min_lines: Size, max_lines: Size, edit rng: Rng) -> Row {
-  claim min_lines <= result.design.curves.size <= max_lines
-  claim result.design.odd_count() >= plan.min_design_odd
-  claim every puzzle in result.puzzles { plan.odd_counts.has(puzzle.figure.odd_count()) }
+fn make_row(plan: RowPlan, edit rng: Rng) -> Row {
+  claim follows(result, plan)
 
   [fewest, _, most] = plan.odd_counts
   loop {
-    design = try_design(min_lines, max_lines, edit rng) else continue
+    design = try_design(plan.min_lines, plan.max_lines, edit rng) else continue
     if not plan.min_design_odd <= design.odd_count() <= most { continue }
     chain = look_alikes(design, fewest, most, edit rng) else continue
     var puzzles = chain
@@ -102,6 +111,34 @@ fn make_row(plan: RowPlan, min_lines: Size, max_lines: Size, edit rng: Rng) -> R
     rng.shuffle(edit puzzles)
     return Row { design, puzzles }
   }
+}
+
+fn is_faulty(row: Row) -> Bool { row.puzzles.any(puzzle => puzzle.figure.has_speck()) }
+
+fn mended(drafts: [Row], plans: [RowPlan], edit rng: Rng) -> List<Row> {
+  var rows = copy drafts
+  for index, draft in drafts {
+    if is_faulty(draft) { rows[index] = replacement(draft, plans[index], edit rng) }
+  }
+
+  rows
+}
+
+fn replacement(draft: Row, plan: RowPlan, edit rng: Rng) -> Row {
+  loop {
+    row = in_order_of(draft, make_row(plan, edit rng))
+    if not is_faulty(row) { return row }
+  }
+}
+
+// Puts each of a row's puzzles where the draft has the same answer.
+fn in_order_of(draft: Row, row: Row) -> Row {
+  puzzles = draft.puzzles.map(drafted => {
+    row.puzzles.first_where(puzzle => puzzle.figure.odd_count() == drafted.figure.odd_count())
+      else panic("rows with the same plan have the same counts")
+  })
+
+  Row { design: row.design, puzzles }
 }
 
 // Puzzles are named by their row and column, from 1a to 3c.
