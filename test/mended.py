@@ -20,7 +20,7 @@ SHEETS = [
 ]
 
 # The fingerprints of the rows that mustn't be handed out.
-FAULTY = {"df08f440"}
+FAULTY = {"df08f440", "bd33ed3f", "b7cf9f87", "61f96c47", "9b756c7a"}
 
 
 def output_for(level, seed, odd_counts):
