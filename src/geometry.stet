@@ -54,6 +54,13 @@ pub fn Curve.heading(self, place: F64) -> Point {
   }
 }
 
+// Where the curve would balance, if it were a wire.
+pub fn Curve.center_of_ink(self) -> Point {
+  :arc(arc) = self else return @at(0.5)
+  half = arc.sweep / 2.0
+  arc.center.mix(@at(0.5), half.sin() / half)
+}
+
 // The part between two places. It runs backward if `to` is the lower one.
 pub fn Curve.part(self, from: F64, to: F64) -> Curve {
   match self {

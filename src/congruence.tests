@@ -1,0 +1,67 @@
+import ./geometry { Arc, Curve, polygon, segment }
+import ./samples { ring, rule, square }
+
+// In degrees and millimeters.
+data Move { turn: u16, x: i8, y: i8, is_mirrored: Bool }
+
+fn Move.of_point(self, point: Point) -> Point {
+  flipped = if @is_mirrored { vec2(point.x, -point.y) } else { point }
+  flipped.rotate(polar(1.0, F64(@turn).to_radians())) + vec2(F64(@x), F64(@y))
+}
+
+fn Move.of_curve(self, curve: Curve) -> Curve {
+  :arc(arc) = curve else return segment(@of_point(curve.at(0.0)), @of_point(curve.at(1.0)))
+  start = if @is_mirrored { -arc.start - arc.sweep } else { arc.start }
+  :arc(Arc { ..arc, center: @of_point(arc.center), start: start + F64(@turn).to_radians() })
+}
+
+fn Move.of(self, shapes: [Curve]) -> Figure { Figure.of(shapes.map(curve => @of_curve(curve))) }
+
+// A square with a circle on one corner and a bar across it, so that it has no symmetry.
+fn lopsided(radius: F64, bar_x: F64) -> List<Curve> {
+  square(0.0, 0.0, 40.0) + [ring(0.0, 0.0, radius), rule(bar_x, 0.0, bar_x, 40.0)]
+}
+
+// It's a single loop, with no junction.
+fn dome() -> List<Curve> {
+  [ring(0.0, 0.0, 20.0).part(0.0, 0.25), rule(0.0, 20.0, -35.0, 0.0), rule(-35.0, 0.0, 20.0, 0.0)]
+}
+
+// Cuts each long line of a figure in two, at a point that doesn't show.
+fn cut_again(shapes: [Curve]) -> List<Curve> {
+  Figure.of(shapes).curves.flat_map(curve => {
+    if curve.length() < 30.0 { [curve] } else { [curve.part(0.0, 0.4), curve.part(0.4, 1.0)] }
+  })
+}
+
+test "a figure is the same however it's moved, turned, mirrored or cut" (move: Move) {
+  for shapes in [lopsided(10.0, 25.0), dome(), [ring(3.0, 4.0, 20.0)]] {
+    one = Figure.of(shapes)
+    other = move.of(cut_again(shapes).reversed())
+    expect other.curves.size > one.curves.size
+    expect is_same_figure(one, other) and is_same_figure(other, one)
+  }
+}
+
+test "a difference counts unless it's hidden in the width of a line" (move: Move) {
+  one = Figure.of(lopsided(10.0, 25.0))
+  expect is_same_figure(one, move.of(lopsided(10.2, 25.0)))
+  expect not is_same_figure(one, move.of(lopsided(10.5, 25.0)))
+  expect not is_same_figure(one, move.of(lopsided(10.0, 26.0)))
+}
+
+test "a figure isn't the same as a larger copy, or as one with more ink around the same center" {
+  plain = square(-20.0, -20.0, 40.0)
+  diamond = polygon([vec2(20.0, 0.0), vec2(0.0, 20.0), vec2(-20.0, 0.0), vec2(0.0, -20.0)])
+  other = Figure.of(each(square(-21.0, -21.0, 42.0), plain + diamond))
+  expect other.odd_count() == 0
+  expect not is_same_figure(Figure.of(plain), other) and not is_same_figure(other, Figure.of(plain))
+}
+
+test "the same piece in another place makes another figure, unless symmetry carries it there" {
+  crossed = square(0.0, 0.0, 40.0) + [rule(20.0, 0.0, 20.0, 40.0)]
+  one = Figure.of(crossed + [rule(0.0, 10.0, 20.0, 10.0)])
+  expect is_same_figure(one, Figure.of(crossed + [rule(20.0, 30.0, 40.0, 30.0)]))
+  expect not is_same_figure(one, Figure.of(crossed + [rule(10.0, 0.0, 10.0, 40.0)]))
+  expect not is_same_figure(one, Figure.of(crossed + [rule(0.0, 20.0, 20.0, 20.0)]))
+}
