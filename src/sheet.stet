@@ -29,13 +29,15 @@ pub type Sheet { pub readonly level: Level, pub readonly seed: u64, pub readonly
   // The second row's design has too many odd junctions for one stroke.
   claim @rows[1].design.odd_count() >= 4
   // A one-stroke figure has no odd junctions in the first row, and two in the others.
-  claim every index, row in @rows {
-    every puzzle in row.puzzles {
-      if puzzle.strokes.size == 1 {
-        puzzle.figure.odd_count() == if index == 0 { 0 } else { 2 }
-      }
+  claim every index, row in @rows { has_odd_junctions_for(index, row) }
+
+spec fn has_odd_junctions_for(index: Int, row: Row) -> Bool {
+  every puzzle in row.puzzles {
+    if puzzle.strokes.size == 1 {
+      puzzle.figure.odd_count() == if index == 0 { 0 } else { 2 }
     }
   }
+}
 
 // What README.md promises of each level.
 spec fn suits(level: Level, row: Row) -> Bool {
@@ -71,6 +73,14 @@ spec fn follows(row: Row, plan: RowPlan) -> Bool {
 
 // To find the rule, children have to see one stroke both with no odd junctions and with two.
 fn row_plans(level: Level, edit rng: Rng) -> [RowPlan; 3] {
+  claim result[0].max_lines < result[1].min_lines and result[1].max_lines < result[2].min_lines
+  claim result[1].min_design_odd == 4
+  claim every index, plan in result {
+    every row: Row {
+      if follows(row, plan) { suits(level, row) and has_odd_junctions_for(index, row) }
+    }
+  }
+
   last_counts: [Size; 3] = if level is :easy { [2, 4, 6] } else { [2, 2 * rng.between(2, 3), 8] }
   [
     row_plan(level, 0, [0, 4, 6], min_design_odd: 0),
@@ -93,7 +103,8 @@ pub fn Sheet.make(level: Level, seed: u64) -> Sheet {
   var rng = random.stream(seed, Int(level))
   plans = row_plans(level, edit rng)
   drafts = arrays.map(plans, plan => make_row(plan, edit rng))
-  Sheet { level, seed, rows: mended(drafts, plans, edit rng) }
+  rows = mended(drafts, plans, edit rng)
+  Sheet { level, seed, rows }
 }
 
 // Most designs don't suit, so this can take a few hundred attempts, and a second or two.
@@ -113,9 +124,31 @@ fn make_row(plan: RowPlan, edit rng: Rng) -> Row {
   }
 }
 
-fn is_faulty(row: Row) -> Bool { row.puzzles.any(puzzle => puzzle.figure.has_speck()) }
+fn is_faulty(row: Row) -> Bool {
+  claim result == not is_traceable(row)
+
+  row.puzzles.any(puzzle => puzzle.figure.has_speck())
+}
+
+spec fn has_answers_of(row: Row, draft: Row) -> Bool {
+  every column in 0..3 {
+    row.puzzles[column].strokes.size == draft.puzzles[column].strokes.size
+      and row.puzzles[column].figure.odd_count() == draft.puzzles[column].figure.odd_count()
+  }
+}
 
 fn mended(drafts: [Row], plans: [RowPlan], edit rng: Rng) -> List<Row> {
+  proved require plans.size == drafts.size
+  proved require every index, draft in drafts { follows(draft, plans[index]) }
+  claim result.size == drafts.size
+  claim every index, row in result { follows(row, plans[index]) and is_traceable(row) }
+
+  // The answers never change, and nor does a row that has no fault.
+  claim every index, row in result { has_answers_of(row, drafts[index]) }
+  claim every index, row in result {
+    if is_traceable(drafts[index]) { identical(row, drafts[index]) }
+  }
+
   var rows = copy drafts
   for index, draft in drafts {
     if is_faulty(draft) { rows[index] = replacement(draft, plans[index], edit rng) }
@@ -125,6 +158,8 @@ fn mended(drafts: [Row], plans: [RowPlan], edit rng: Rng) -> List<Row> {
 }
 
 fn replacement(draft: Row, plan: RowPlan, edit rng: Rng) -> Row {
+  claim follows(result, plan) and has_answers_of(result, draft) and is_traceable(result)
+
   loop {
     row = in_order_of(draft, make_row(plan, edit rng))
     if not is_faulty(row) { return row }
@@ -133,6 +168,12 @@ fn replacement(draft: Row, plan: RowPlan, edit rng: Rng) -> Row {
 
 // Puts each of a row's puzzles where the draft has the same answer.
 fn in_order_of(draft: Row, row: Row) -> Row {
+  claim has_answers_of(result, draft)
+  claim identical(result.design, row.design)
+  claim every puzzle in result.puzzles {
+    any each in row.puzzles { identical(puzzle, each) }
+  }
+
   puzzles = draft.puzzles.map(drafted => {
     row.puzzles.first_where(puzzle => puzzle.figure.odd_count() == drafted.figure.odd_count())
       else panic("rows with the same plan have the same counts")
