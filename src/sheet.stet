@@ -1,6 +1,7 @@
 // Chooses the puzzles for one page: three rows of three look-alikes.
 import arrays
 import random { Rng }
+import ./congruence { is_same_figure }
 import ./design { try_design }
 import ./figure { Figure }
 import ./puzzle { Puzzle }
@@ -26,6 +27,10 @@ pub type Sheet { pub readonly level: Level, pub readonly seed: u64, pub readonly
   claim @rows[0].design.curves.size < @rows[1].design.curves.size < @rows[2].design.curves.size
   claim every row in @rows { suits(@level, row) }
   claim every row in @rows { is_traceable(row) }
+  // No figure is in two rows. Within a row, they all need different numbers of strokes.
+  claim every index, row in @rows {
+    every above in 0..index { has_nothing_of(row, @rows[above]) }
+  }
   // The second row's design has too many odd junctions for one stroke.
   claim @rows[1].design.odd_count() >= 4
   // A one-stroke figure has no odd junctions in the first row, and two in the others.
@@ -58,6 +63,12 @@ spec fn is_traceable(row: Row) -> Bool {
     every curve in puzzle.figure.curves {
       if curve is :arc(arc) { arc.radius >= 2.0 }
     }
+  }
+}
+
+spec fn has_nothing_of(row: Row, other: Row) -> Bool {
+  every puzzle in row.puzzles {
+    every each in other.puzzles { not is_same_figure(puzzle.figure, each.figure) }
   }
 }
 

@@ -48,8 +48,6 @@ def check_circles(figure):
 
     # These are the directions at the point itself, so a circle's size makes no difference. One of
     # 2 mm turns by 14 degrees in the stretch that check_lines_apart measures, so 25 may be only 11.
-    leaving = [way for piece in figure.pieces for way in
-               [(piece.points[0], piece.first_heading), (piece.points[-1], -piece.last_heading)]]
-    for (start, heading), (other_start, other_heading) in itertools.combinations(leaving, 2):
+    for (start, heading), (other_start, other_heading) in itertools.combinations(figure.leaving, 2):
         if abs(start - other_start) < 0.02:
             assert angle_between(heading, other_heading) > math.radians(10), "a circle grazes"

@@ -16,13 +16,14 @@ from key_rules import check_marks, check_strokes
 from layout_rules import check_layout, check_numbers
 from paint_rules import check_key_paint, check_puzzle_paint
 from reader import Figure, groups
-from row_rules import check_orders, check_row, strokes_of
+from row_rules import check_no_repeat, check_orders, check_row, strokes_of
 
 # On these, a dot once lay on a stroke that passed by, or a count on a turn or an arrow.
 ONCE_WRONG = [("easy", 7), ("medium", 51), ("easy", 90), ("medium", 92), ("hard", 495)]
 
 # Each of these has a row that's replaced.
-MENDED = [("hard", 996), ("hard", 1116)]
+MENDED = [("hard", 996), ("hard", 1116), ("easy", 44), ("easy", 55), ("easy", 495), ("easy", 1120),
+          ("medium", 711)]
 
 
 @contextlib.contextmanager
@@ -57,6 +58,7 @@ def check_pages(level, seed, pages, printed):
             check_key_paint(figure, group)
             check_numbers(group)
             assert f"{name}  {check_marks(figure, group)}\n" in printed, "it printed another answer"
+    check_no_repeat(figures, puzzles)
     rows = [slice(first, first + 3) for first in [0, 3, 6]]
     for index, row in enumerate(rows):
         with about(f"row {index + 1}"):

@@ -91,6 +91,8 @@ class Figure:
             else:
                 self.lines[-1] += piece.points[1:]
                 self.pieces.append(piece)
+        self.leaving = [(piece.points[0], piece.first_heading) for piece in self.pieces]
+        self.leaving += [(piece.points[-1], -piece.last_heading) for piece in self.pieces]
         self.ends = [(self.point(line[0]), self.point(line[-1])) for line in self.lines]
         self.counts = {p: sum(ends.count(p) for ends in self.ends) for p in self.points}
         self.odd = [point for point in self.points if self.counts[point] % 2]

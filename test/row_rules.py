@@ -23,6 +23,40 @@ def check_row(index, figures, groups):
         assert any(is_symmetrical(*each) for each in hard_ones), "neatness is a clue"
 
 
+def check_no_repeat(figures, groups):
+    pictured = [(figure, Picture(group)) for figure, group in zip(figures, groups)]
+    for (i, one), (j, other) in itertools.combinations(enumerate(pictured), 2):
+        assert not is_same(*one, *other), f"figures {i + 1} and {j + 1} are the same"
+
+
+def is_same(one, picture, other, other_picture):
+    """Lays the two farthest corners of one figure on each pair of the other's, both ways up."""
+    a, b = max(itertools.combinations(corners(one), 2), key=lambda pair: abs(pair[0] - pair[1]))
+    for c, d in itertools.permutations(corners(other), 2):
+        if abs(abs(a - b) - abs(c - d)) < 0.7:
+            for is_mirrored in [False, True]:
+                if (is_inked(other_picture, moved(one, a, b, c, d, is_mirrored))
+                        and is_inked(picture, moved(other, c, d, a, b, is_mirrored))):
+                    return True
+    return False
+
+
+def corners(figure):
+    """The junctions and corners that a reader sees, wherever else the lines are cut."""
+    def is_smooth(point):
+        headings = [heading for start, heading in figure.leaving if abs(start - point) < 0.02]
+        return len(headings) == 2 and angle_between(headings[0], -headings[1]) < 0.05
+
+    return [point for point in figure.points if not is_smooth(point)]
+
+
+def moved(figure, a, b, c, d, is_mirrored):
+    """Yields a figure's ink, once the line from a to b is centered along the one from c to d."""
+    for point in itertools.chain(*figure.lines):
+        held = (point - (a + b) / 2) / (b - a) * abs(b - a)
+        yield (c + d) / 2 + (held.conjugate() if is_mirrored else held) * (d - c) / abs(d - c)
+
+
 def check_orders(sheets):
     """A sheet here has the stroke counts of each row, from left to right."""
     for index, rows in enumerate(zip(*sheets)):
