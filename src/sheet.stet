@@ -135,10 +135,21 @@ fn make_row(plan: RowPlan, edit rng: Rng) -> Row {
   }
 }
 
-fn is_faulty(row: Row) -> Bool {
-  claim result == not is_traceable(row)
+// Where two rows share a figure, the fault is the lower one's.
+spec fn is_sound(row: Row, above: [Row]) -> Bool {
+  is_traceable(row) and every other in above { has_nothing_of(row, other) }
+}
 
-  row.puzzles.any(puzzle => puzzle.figure.has_speck())
+fn is_faulty(row: Row, above: [Row]) -> Bool {
+  claim result == not is_sound(row, above)
+
+  row.puzzles.any(puzzle => puzzle.figure.has_speck()) or above.any(other => repeats(row, other))
+}
+
+fn repeats(row: Row, other: Row) -> Bool {
+  claim result == not has_nothing_of(row, other)
+
+  row.puzzles.any(puzzle => other.puzzles.any(each => is_same_figure(puzzle.figure, each.figure)))
 }
 
 spec fn has_answers_of(row: Row, draft: Row) -> Bool {
@@ -152,28 +163,38 @@ fn mended(drafts: [Row], plans: [RowPlan], edit rng: Rng) -> List<Row> {
   proved require plans.size == drafts.size
   proved require every index, draft in drafts { follows(draft, plans[index]) }
   claim result.size == drafts.size
-  claim every index, row in result { follows(row, plans[index]) and is_traceable(row) }
+  claim every index, row in result {
+    follows(row, plans[index]) and is_sound(row, result[..index])
+  }
 
   // The answers never change, and nor does a row that has no fault.
   claim every index, row in result { has_answers_of(row, drafts[index]) }
   claim every index, row in result {
-    if is_traceable(drafts[index]) { identical(row, drafts[index]) }
+    if is_sound(drafts[index], drafts[..index]) { identical(row, drafts[index]) }
   }
 
   var rows = copy drafts
   for index, draft in drafts {
-    if is_faulty(draft) { rows[index] = replacement(draft, plans[index], edit rng) }
+    invariant every at, row in rows {
+      if at < index or is_sound(drafts[at], drafts[..at]) { is_sound(row, rows[..at]) }
+    }
+
+    if is_faulty(draft, drafts[..index]) {
+      rows[index] = replacement(draft, plans[index], rows[..index], rows[index + 1..], edit rng)
+    }
   }
 
   rows
 }
 
-fn replacement(draft: Row, plan: RowPlan, edit rng: Rng) -> Row {
-  claim follows(result, plan) and has_answers_of(result, draft) and is_traceable(result)
+// The new row also keeps clear of the rows below it, so that it never costs one its place.
+fn replacement(draft: Row, plan: RowPlan, above: [Row], below: [Row], edit rng: Rng) -> Row {
+  claim follows(result, plan) and has_answers_of(result, draft) and is_sound(result, above)
+  claim every lower in below { has_nothing_of(lower, result) }
 
   loop {
     row = in_order_of(draft, make_row(plan, edit rng))
-    if not is_faulty(row) { return row }
+    if not is_faulty(row, above) and not below.any(lower => repeats(lower, row)) { return row }
   }
 }
 

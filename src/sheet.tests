@@ -23,3 +23,18 @@ test "a seed always gives the same sheet, and another seed gives another" {
 }
 
 expect label(0, 0) == "1a" and label(2, 1) == "3b"
+
+test "a row that shares a figure with a row above is replaced, even if that row is too" {
+  set_time_limit(120s)
+  var rng = random.new(1)
+  plan = row_plans(:medium, edit rng)[0]
+  top = make_row(plan, edit rng)
+  bottom = in_order_of(top, make_row(plan, edit rng))
+  middle = Row { ..bottom, puzzles: [top.puzzles[0], bottom.puzzles[1], bottom.puzzles[2]] }
+  expect not repeats(bottom, top)
+
+  rows = mended([top, middle, bottom], [plan, plan, plan], edit rng)
+  expect rows[0] == top and rows[1] != middle and rows[2] != bottom
+  expect rows.all(row => stroke_counts(row) == stroke_counts(top))
+  expect not repeats(rows[1], top) and not repeats(rows[2], top) and not repeats(rows[2], rows[1])
+}

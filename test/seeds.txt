@@ -137,7 +137,7 @@ hard 42 d3227235539578ef
 easy 43 6368151318685e38
 medium 43 cde50b3c529d99f0
 hard 43 65e03ef07610ed48
-easy 44 df49cbc3b7a88712
+easy 44 33bc6a47dccae31d
 medium 44 68bf50c160e71d55
 hard 44 6c58b34a6aaa462b
 easy 45 145d2c39ff630eff
