@@ -1,5 +1,5 @@
 #!/usr/bin/env python3
-"""Checks that a sheet with a faulty row keeps its answers, and the figures of its other rows.
+"""Checks that a faulty row is always replaced by the same row, and that nothing else changes.
 
 If this fails, mend the change, and don't record new fingerprints. pages.py checks the rules.
 """
@@ -8,19 +8,17 @@ import os
 import subprocess
 import xml.etree.ElementTree as xml
 
-# A sheet has its figures' counts of odd junctions, and a fingerprint of each row that isn't faulty.
+# A sheet has its figures' counts of odd junctions, and a fingerprint of each row. All but
+# the new rows were recorded before any row was replaced.
 SHEETS = [
-    ("hard", 1116, "640 624 682", ["17b4dedd", None, "dce2053d"]),
-    ("easy", 44, "604 264 246", ["56b58784", None, "da22eb23"]),
-    ("easy", 55, "046 246 642", ["93e91c8a", None, "18b34886"]),
-    ("easy", 495, "640 462 462", ["48edf122", "c6db95a2", None]),
-    ("easy", 1120, "460 624 246", ["bbe48943", "4e87a818", None]),
+    ("hard", 1116, "640 624 682", ["17b4dedd", "a37cc282", "dce2053d"]),  # Row 2 is new.
+    ("easy", 44, "604 264 246", ["56b58784", "ef59f22e", "da22eb23"]),  # Row 2 is new.
+    ("easy", 55, "046 246 642", ["93e91c8a", "eb5b19d9", "18b34886"]),  # Row 2 is new.
+    ("easy", 495, "640 462 462", ["48edf122", "c6db95a2", "13e39114"]),  # Row 3 is new.
+    ("easy", 1120, "460 624 246", ["bbe48943", "4e87a818", "5eae1efc"]),  # Row 3 is new.
     ("medium", 1008, "604 264 628", ["9a355c51", "16c64f6a", "2d1c47d6"]),
     ("easy", 494, "640 624 246", ["bcfecabb", "7777bcd3", "aeb4df73"]),
 ]
-
-# The fingerprints of the rows that mustn't be handed out.
-FAULTY = {"df08f440", "bd33ed3f", "b7cf9f87", "61f96c47", "9b756c7a"}
 
 
 def output_for(level, seed, odd_counts):
@@ -45,5 +43,4 @@ for level, seed, odd_counts, recorded in SHEETS:
     printed = subprocess.run(command, check=True, capture_output=True, text=True).stdout
     assert printed == output_for(level, seed, odd_counts), f"{level} {seed} has other answers"
     for number, (row, expected) in enumerate(zip(row_fingerprints(level, seed), recorded), 1):
-        assert row not in FAULTY, f"{level} {seed} still has its faulty row {number}"
-        assert expected in [None, row], f"{level} {seed} has other figures in row {number}"
+        assert row == expected, f"{level} {seed} has other figures in row {number}"
