@@ -33,9 +33,9 @@ pub type Sheet { pub readonly level: Level, pub readonly seed: u64, pub readonly
   }
   // The second row's design has too many odd junctions for one stroke.
   claim @rows[1].design.odd_count() >= 4
-  // A one-stroke figure has no odd junctions in the first row, and two in the others.
   claim every index, row in @rows { has_odd_junctions_for(index, row) }
 
+// A one-stroke figure has no odd junctions in the first row, and two in the others.
 spec fn has_odd_junctions_for(index: Int, row: Row) -> Bool {
   every puzzle in row.puzzles {
     if puzzle.strokes.size == 1 {
