@@ -1,42 +1,35 @@
 # Notes
 
-## Open questions about the spec
-
-- **How close is "so close that a reader could mistake them for one"?** The spec gives no distance.
-  It is taken to be under 6 mm on the printed A4 page, about the width of a pencil.
-- **Is a loose end a junction?** One line meets there, which is odd, but a child wouldn't call it a
-  junction and would then miss the rule. So no figure has a loose end.
-- **Has anyone kept a sheet that was made before commit 94ea510?** That mend broke rule 7 for rare
-  seeds: of 600 on each level, `easy 494` now gives other puzzles. Today's are kept, since going
-  back would do the same to newer sheets. The commit before it can still make the older key.
-- **May seeds change, to make better sheets?** The spec doesn't forbid any of the following, and
-  mending them would break rule 7, so they're left. The alternative is to mend them for new sheets
-  only, under a version that's printed beside the seed.
-  - A design can be simpler than its level says, because of how lines are counted (see below).
-    `medium 313` has a square in a circle, whose 8 lines count as 20. On `medium 39`, the last row
-    has fewer lines than the first.
-  - About one `easy` sheet in 100 has the same figure in two rows, as `easy 44` does in 1a and 2b.
-  - Guessing beats chance. In the second row, the figure with the least ink is the one-stroke figure
-    67% to 80% of the time, by level. In the first row, that figure is nearly always symmetrical,
-    and about half of the time it's the only one that is.
-
 ## Rules that must always hold
 
 1. The key goes over every line exactly once, and no stroke jumps.
 2. Nobody can draw a figure in fewer strokes than the key says.
 3. Every figure is all in one piece.
-4. No two junctions are so close that I could take them for one.
+4. No two junctions are so close that I could take them for one, which is under 6 mm on the printed
+   page.
 5. The junctions that the key marks are exactly those where I count an odd number of lines on the
    puzzle page.
 6. The figures in a row look alike, and no two of them need the same number of strokes.
-7. A level and a seed give the same puzzles that they always have, so I can make a lost key again.
+7. A level and a seed give the same answers that they always have, and the same figures in every row
+   that doesn't break rule 8 or 9, so I can make a lost key again. Seeds change in no other way, and
+   no version is printed beside them.
+8. No figure has a circle too small to trace, or one that only grazes another line. No circle or
+   part of one has a radius under 2 mm.
+9. No sheet has the same figure twice, even moved, turned or mirrored, however its lines are cut.
 
 ## Other rules
 
+- A row that would break rule 8 is replaced, and so is the lower of two rows that would share a
+  figure, even if the upper one is replaced too. The new row keeps every rule for its place, has the
+  same answers in the same places, and is the same on every run.
+- Two figures are the same if each one's lines would lie on the other's ink, so a difference under
+  half a line's width, 0.35 mm, doesn't count. Rows may look alike if they share no figure.
+- No figure has a loose end.
 - Corners are kept 6 mm from each other and from junctions too, and odd junctions 9 mm apart.
 - At most six lines meet at a junction.
 - Lines stay 4 mm apart, unless they leave the same point. Then they part at about 26 degrees or
-  more, so no circle just grazes a line or another circle.
+  more, measured about 1 mm out, so a fork with a circle may start narrower.
+- A circle may have only one junction, if it grazes nothing there.
 - A stretch that two shapes share is one line.
 - Each row starts from a symmetrical design with at least one circle and one polygon. Two figures in
   a row differ by at most three pieces, each at most 22 mm long.
@@ -45,7 +38,10 @@
 - In the second row, the design itself takes several strokes, so that neatness is no clue. The
   one-stroke figure may be symmetrical too.
 - The designs have more lines from row to row, as the program counts them. It also cuts a line where
-  a shape that lies along it ends, though a reader sees no junction or corner there.
+  a shape that lies along it ends, though a reader sees no junction or corner there. So a design can
+  be simpler than its level says, and a last row simpler than the first.
+- Guessing can beat chance. In the second row, the one-stroke figure most often has the least ink.
+  In the first row it's nearly always symmetrical, and often the only one that is.
 - Different seeds can share a design, mostly on `easy`, where one first-row design is on a fifth of
   the sheets.
 - In the key, a stroke's dot and its last arrow touch no stroke that passes by.

@@ -21,6 +21,10 @@ answers. Open the pages in a browser to print them.
 - `--seed` is a whole number from 0 up. Leave it out to get a new sheet. The level and the seed are
   printed on both pages, so you can make a lost key again.
 
+No figure has a circle too small to trace, and no sheet has the same figure twice. Older printouts
+could have either fault, and such a row is now replaced. So a rare row on an older printout may
+differ from its key, but its answers still hold.
+
 It exits with 1 if it can't save or print, and with 2 if the command line is wrong.
 
 ## How sure it is
@@ -40,21 +44,27 @@ they show that the search ever finds a sheet, only what's true of one that it fi
 - The second row's design has at least four odd junctions. That it's one of the row's figures is
   only tested.
 - A one-stroke figure has no odd junctions in the first row, and two in the other rows.
+- Replacing a faulty row changes no answer or its place, and leaves every sound row as it was first
+  drawn. That rows are first drawn as they always were is only tested.
 
 **Checked on every figure, by checks that are proved**
 - The answer goes over every line exactly once and never jumps. A wrong one would stop the program.
 - The figure is connected and has no loose end, and at most six lines meet at a junction. Junctions
   and corners are at least 6 mm apart, and odd junctions 9 mm. A figure that fails is dropped for
   another.
+- No circle or part of one has a radius under 2 mm. A row that fails is replaced.
 
 **Checked at run time**
 - Each row has a one-stroke figure, and three different stroke counts.
+- No figure is in two rows. It's proved that every sheet passes this comparison, but the comparison
+  itself is only tested.
 
 **Only tested**
 - Finding the junctions of overlapping shapes, and that a design is symmetrical and has a circle and
   a polygon.
-- The rules as a reader meets them. test/pages.py reads 16 saved sheets, and checks from them alone:
+- The rules as a reader meets them. test/pages.py reads 24 saved sheets, and checks from them alone:
   - each figure and its answer, and that its lines keep clear of each other
+  - that no circle grazes a line, and that no two figures on a sheet are the same
   - that a row's figures differ by at most three short pieces, and come in no fixed order
   - that each turn in the key is smooth and stays by its junction
   - that strokes, dots, arrows and rings still show once everything is painted, and that strokes go
@@ -62,8 +72,9 @@ they show that the search ever finds a sheet, only what's true of one that it fi
   - that figures and text keep apart and fit the paper, and that a junction's count touches no other
     ink. The size of text is an estimate.
   - that each page asks to be printed on A4 at its true size
-- That an old seed still gives its old figures and answers. test/seeds.py tries 16 recorded sheets.
-  The key's routes and looks aren't recorded, so a key that's made again may be drawn differently.
+- That an old seed still gives its old figures and answers. test/seeds.py tries 16 recorded sheets,
+  and test/mended.py seven row by row, of which five have a replaced row. The key's routes and
+  looks aren't recorded, so a key that's made again may be drawn differently.
 
-slow/many_seeds.sh runs those two scripts on about 150 sheets each. slow/printing.py prints a sheet
-from Chromium and measures it. No other browser has been tried.
+slow/many_seeds.sh runs test/pages.py and test/seeds.py on about 150 sheets each. slow/printing.py
+prints a sheet from Chromium and measures it. No other browser has been tried.
