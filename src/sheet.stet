@@ -1,5 +1,4 @@
 // Chooses the puzzles for one page: three rows of three look-alikes.
-import arrays
 import random { Rng }
 import ./congruence { is_same_figure }
 import ./design { try_design }
@@ -113,7 +112,7 @@ pub fn Sheet.make(level: Level, seed: u64) -> Sheet {
 
   var rng = random.stream(seed, Int(level))
   plans = row_plans(level, edit rng)
-  drafts = arrays.map(plans, plan => make_row(plan, edit rng))
+  drafts = plans.map(plan => make_row(plan, edit rng))
   rows = mended(drafts, plans, edit rng)
   Sheet { level, seed, rows }
 }
