@@ -9,19 +9,21 @@
    page.
 5. The junctions that the key marks are exactly those where I count an odd number of lines on the
    puzzle page.
-6. The figures in a row look alike, and no two of them need the same number of strokes.
+6. On a sheet by level and seed, the figures in a row look alike, and no two of them need the same
+   number of strokes.
 7. A level and a seed give the same answers that they always have, and the same figures in every row
    that doesn't break rule 8 or 9, so I can make a lost key again. Seeds change in no other way, and
    no version is printed beside them.
 8. No figure has a circle too small to trace, or one that only grazes another line. No circle or
    part of one has a radius under 2 mm.
 9. No sheet has the same figure twice, even moved, turned or mirrored, however its lines are cut.
+10. Each figure that I give is printed with exactly my ink, scaled, or the sheet is refused.
+11. Within the limits, how I split, order or repeat a figure's lines never changes its answer, or
+    whether it's accepted.
+12. No sheet of my own has a figure that breaks a rule, or a key with more strokes than it needs.
 
 ## Other rules
 
-- A row that would break rule 8 is replaced, and so is the lower of two rows that would share a
-  figure, even if the upper one is replaced too. The new row keeps every rule for its place, has the
-  same answers in the same places, and is the same on every run.
 - Two figures are the same if each one's lines would lie on the other's ink, so a difference under
   half a line's width, 0.35 mm, doesn't count. Rows may look alike if they share no figure.
 - No figure has a loose end.
@@ -31,6 +33,20 @@
   more, measured about 1 mm out, so a fork with a circle may start narrower.
 - A circle may have only one junction, if it grazes nothing there.
 - A stretch that two shapes share is one line.
+- In the key, a stroke's dot and its last arrow touch no stroke that passes by.
+- A junction's count touches no other ink. Where it has no room at its usual 3 mm, it's made
+  smaller, down to 1.8 mm. If even that has no room, it goes in the clearest place.
+- Figures are at least 6 mm from each other, no text runs into a figure or other text, and nothing
+  is within 10 mm of the paper's edge.
+- A browser prints each page at its true size, on one sheet of A4.
+- Running again with the same level and seed, or a file of the same name, replaces that sheet's two
+  files.
+
+## Other rules for sheets by level and seed
+
+- A row that would break rule 8 is replaced, and so is the lower of two rows that would share a
+  figure, even if the upper one is replaced too. The new row keeps every rule for its place, has the
+  same answers in the same places, and is the same on every run.
 - Each row starts from a symmetrical design with at least one circle and one polygon. Two figures in
   a row differ by at most three pieces, each at most 22 mm long.
 - Each row has exactly one figure that takes one stroke, and its place in the row is random. It has
@@ -44,10 +60,20 @@
   In the first row it's nearly always symmetrical, and often the only one that is.
 - Different seeds can share a design, mostly on `easy`, where one first-row design is on a fifth of
   the sheets.
-- In the key, a stroke's dot and its last arrow touch no stroke that passes by.
-- A junction's count touches no other ink. Where it has no room at its usual 3 mm, it's made
-  smaller, down to 1.8 mm. If even that has no room, it goes in the clearest place.
-- Figures are at least 6 mm from each other, no text runs into a figure or other text, and nothing
-  is within 10 mm of the paper's edge.
-- A browser prints each page at its true size, on one sheet of A4.
-- Running again with the same level and seed replaces that sheet's two files.
+
+## Other rules for my own figures
+
+- Only a figure's ink counts, so a point where a line just goes on is no corner.
+- The rules for a figure hold once it's scaled to 54 mm. A distance that's exactly at its limit is
+  far enough. A figure may have no junction, and may need up to six strokes.
+- Points are the same only if they're within a millionth of a millimeter on the page. So a line to
+  `4.33,-2.5` misses a corner that's at 4.330127…, and is refused.
+- A number may have a sign and any number of decimal places, but no exponent.
+- A polygon's repeated first point counts neither as one of its three points, nor as another side.
+- A look-alike differs from its figure by at most three pieces of any length, and has two odd
+  junctions for each stroke. It repeats no figure on the sheet, earlier or later.
+- A piece is a stretch with no corner, and an added one is straight. Pieces that cross nothing are
+  preferred, and then fewer pieces.
+- A refused sheet saves nothing, and doesn't make its folder.
+- The sheet's name is the file's, without its folder and its last extension. A name that's too long
+  to go beside the title goes above it, and is made smaller if it has to be.
