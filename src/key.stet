@@ -5,9 +5,9 @@ import vectors { vec2 }
 import ./brush { Arrow, Brushwork, Pass, brushworks, dot_radius, stroke_width }
 import ./figure { Figure }
 import ./geometry { Curve, Point, polar, polygon }
+import ./handout { Handout }
 import ./page { Wording }
 import ./puzzle { Puzzle }
-import ./sheet { Sheet }
 import ./svg { Font, coordinates, number }
 
 const wording = Wording {
@@ -39,8 +39,8 @@ const count_margin = 0.1
 // How far a digit reaches from its middle, sideways and up or down, as parts of its font size.
 const digit_reach = vec2(0.28, 0.36)
 
-pub fn draw(sheet: Sheet) -> Text {
-  page.lay_out(sheet, wording, picture, puzzle => puzzle.answer())
+pub fn draw(handout: Handout) -> Text {
+  page.lay_out(handout, wording, picture, puzzle => puzzle.answer())
 }
 
 fn picture(puzzle: Puzzle) -> Html {

@@ -1,8 +1,9 @@
 // strokes FOLDER [--level LEVEL] [--seed N]
 import cli
 import io
+import ./handout { Handout }
 import ./key
-import ./sheet { Level, Sheet, label }
+import ./sheet { Level, Sheet }
 import ./worksheet
 
 // Makes a page of figures to trace in as few strokes as possible, and prints the answers.
@@ -19,30 +20,19 @@ Options is cli.Cli {
 // A random seed is kept short, since a teacher may copy it from a printed page.
 const random_seeds = 1_000_000
 
-fn answers(sheet: Sheet) -> Text {
-  var lines = ""
-  for row_index, row in sheet.rows {
-    for column, puzzle in row.puzzles {
-      lines.add("{label(row_index, column)}  {puzzle.answer()}\n")
-    }
-  }
-
-  lines
-}
-
-// The names have the level and the seed, so one sheet never replaces a page of another.
-fn save_page(folder: cli.File, sheet: Sheet, page: Str, contents: Str) {
-  name = "{sheet.level.name}-{sheet.seed}-{page}.svg"
+// The files are named for their sheet, so one sheet never replaces a page of another.
+fn save_page(folder: cli.File, handout: Handout, page: Str, contents: Str) {
+  name = "{handout.series}-{handout.name}-{page}.svg"
   io.save("{folder.path()}/{name}", contents)
   io.write_stdout("Saved {name}\n")
 }
 
 fn run(options: Options) {
   io.make_folders(options.folder.path())
-  sheet = Sheet.make(options.level, options.seed else u64(Random.below(random_seeds)))
-  save_page(options.folder, sheet, "puzzles", worksheet.draw(sheet))
-  save_page(options.folder, sheet, "key", key.draw(sheet))
-  io.write_stdout(answers(sheet))
+  handout = Sheet.make(options.level, options.seed else u64(Random.below(random_seeds))).handout()
+  save_page(options.folder, handout, "puzzles", worksheet.draw(handout))
+  save_page(options.folder, handout, "key", key.draw(handout))
+  io.write_stdout(handout.answers())
 }
 
 fn main() -> u8 {

@@ -7,13 +7,13 @@ fn with_tool(scene: fn()) {
 
 test "saves the sheet that the level and the seed name, and prints its answers" with scenarios {
   set_time_limit(120s)
-  sheet = Sheet.make(:easy, 5)
+  handout = Sheet.make(:easy, 5).handout()
   with_tool(() => {
     ran = run_command("class/week-1 --level easy --seed 5")
     expect ran.exit_code == 0 and ran.stderr == ""
-    expect ran.stdout == "Saved easy-5-puzzles.svg\nSaved easy-5-key.svg\n" + answers(sheet)
-    expect read_file("class/week-1/easy-5-puzzles.svg") == worksheet.draw(sheet)
-    expect read_file("class/week-1/easy-5-key.svg") == key.draw(sheet)
+    expect ran.stdout == "Saved easy-5-puzzles.svg\nSaved easy-5-key.svg\n" + handout.answers()
+    expect read_file("class/week-1/easy-5-puzzles.svg") == worksheet.draw(handout)
+    expect read_file("class/week-1/easy-5-key.svg") == key.draw(handout)
   })
 }
 

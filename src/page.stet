@@ -1,8 +1,8 @@
 // The layout that the puzzles and their key share, so that each answer is where its puzzle is.
 import markup
 import vectors { vec2 }
+import ./handout { Handout, label }
 import ./puzzle { Puzzle }
-import ./sheet { Sheet, label }
 import ./svg { Font }
 
 const margin = 14.0
@@ -13,7 +13,7 @@ pub data Wording { title: Text, introduction: List<Text>, conclusion: List<Text>
 
 // `picture` draws a puzzle around (0, 0).
 pub fn lay_out(
-  sheet: Sheet,
+  handout: Handout,
   wording: Wording,
   picture: fn(Puzzle) -> Html,
   caption: fn(Puzzle) -> Text,
@@ -21,20 +21,18 @@ pub fn lay_out(
   name_font = Font { size: 3.0, anchor: "end", color: "#777" }
   var content: List<Html> = [
     svg.text(wording.title, vec2(margin, 20.0), Font { size: 7.5, weight: "bold" }),
-    svg.text("{sheet.level.name} {sheet.seed}", vec2(210.0 - margin, 20.0), name_font),
+    svg.text("{handout.series} {handout.name}", vec2(210.0 - margin, 20.0), name_font),
   ]
 
   content += paragraph(wording.introduction, 28.5, 5.2)
-  for row_index, row in sheet.rows {
-    for column, puzzle in row.puzzles {
-      name = label(row_index, column)
-      center = vec2(41.0 + 64.0 * F64(column), 74.0 + 72.0 * F64(row_index))
-      content.push("""
-        <g id="figure-{name}" transform="translate({svg.coordinates(center)})">
-        {picture(puzzle)}{captioned(name, caption(puzzle))}</g>
+  for place, puzzle in handout.puzzles {
+    name = label(place)
+    center = vec2(41.0 + 64.0 * F64(place % 3), 74.0 + 72.0 * F64(place / 3))
+    content.push("""
+      <g id="figure-{name}" transform="translate({svg.coordinates(center)})">
+      {picture(puzzle)}{captioned(name, caption(puzzle))}</g>
 
-        """)
-    }
+      """)
   }
 
   svg.document(wording.title, content + paragraph(wording.conclusion, 266.0, 6.5))

@@ -3,6 +3,7 @@ import random { Rng }
 import ./congruence { is_same_figure }
 import ./design { try_design }
 import ./figure { Figure }
+import ./handout { Handout }
 import ./puzzle { Puzzle }
 import ./variation { has_room_for_marks, look_alikes }
 
@@ -213,5 +214,6 @@ fn in_order_of(draft: Row, row: Row) -> Row {
   Row { design: row.design, puzzles }
 }
 
-// Puzzles are named by their row and column, from 1a to 3c.
-pub fn label(row: Size, column: Size) -> Text { "{row + 1}{["a", "b", "c"][column]}" }
+pub fn Sheet.handout(self) -> Handout {
+  Handout { series: @level.name, name: "{@seed}", puzzles: @rows.flat_map(row => row.puzzles) }
+}

@@ -22,8 +22,6 @@ test "a seed always gives the same sheet, and another seed gives another" {
   expect Sheet.make(:easy, 5).rows != Sheet.make(:easy, 6).rows
 }
 
-expect label(0, 0) == "1a" and label(2, 1) == "3b"
-
 test "a row that shares a figure with a row above is replaced, even if that row is too" {
   set_time_limit(120s)
   var rng = random.new(1)

@@ -1,8 +1,8 @@
 // The children's page. It leads up to the rule, but doesn't give it away.
 import markup
+import ./handout { Handout }
 import ./page { Wording }
 import ./puzzle { Puzzle }
-import ./sheet { Sheet }
 import ./svg
 
 const wording = Wording {
@@ -19,8 +19,8 @@ const wording = Wording {
   ],
 }
 
-pub fn draw(sheet: Sheet) -> Text {
-  page.lay_out(sheet, wording, picture, _ => "Strokes ____   Odd junctions ____")
+pub fn draw(handout: Handout) -> Text {
+  page.lay_out(handout, wording, picture, _ => "Strokes ____   Odd junctions ____")
 }
 
 // The lines are gray, so that a pencil shows on top of them.

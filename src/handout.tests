@@ -1,0 +1,1 @@
+expect label(0) == "1a" and label(7) == "3b"
