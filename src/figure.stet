@@ -20,7 +20,13 @@ const min_radius = 2.0
 // With more lines than this, a junction is hard to count, and a tangle in the key.
 const max_lines_meeting = 6
 
-pub type Flaw = crowded_points | not_connected | loose_end | busy_junction | crowded_lines
+// The points say where the trouble is.
+pub type Flaw =
+  | loose_end(Point)
+  | not_connected
+  | crowded_points(Point, Point)
+  | busy_junction(Point)
+  | crowded_lines(Point)
 
 pub type Figure {
   pub readonly network: Network,
@@ -42,13 +48,18 @@ pub spec fn are_well_spaced(points: [Point]) -> Bool {
   }
 }
 
+// Loose ends and separate parts are looked for first, since they have points that aren't junctions
+// or corners, and so shouldn't be reported as crowded.
 pub fn Figure.of(shapes: [Curve]) -> Figure {
   arranged = arrange(shapes)
-  if has_crowded_points(arranged.points) { fail Flaw.crowded_points }
+  if loose_end(arranged.network) is some(end) { fail Flaw.loose_end(arranged.points[end]) }
   if not arranged.network.is_connected() { fail Flaw.not_connected }
-  if has_loose_end(arranged.network) { fail Flaw.loose_end }
-  if has_busy_junction(arranged.network) { fail Flaw.busy_junction }
-  if has_crowded_lines(arranged) { fail Flaw.crowded_lines }
+  if crowded_points(arranged.points) is some((one, other)) { fail Flaw.crowded_points(one, other) }
+  if busy_junction(arranged.network) is some(busy) {
+    fail Flaw.busy_junction(arranged.points[busy])
+  }
+
+  if crowded_lines(arranged) is some(spot) { fail Flaw.crowded_lines(spot) }
   Figure { network: arranged.network, points: arranged.points, curves: arranged.curves }
 }
 
@@ -66,41 +77,42 @@ pub fn Figure.has_speck(self) -> Bool {
   @curves.any(curve => curve is :arc(arc) and not arc.radius >= min_radius)
 }
 
-fn has_crowded_points(points: [Point]) -> Bool {
-  claim result == not are_well_spaced(points)
+fn crowded_points(points: [Point]) -> (Point, Point)? {
+  claim (result is none) == are_well_spaced(points)
 
   for i, point in points {
     for earlier in points[..i] {
-      if not distance(point, earlier) >= min_point_gap { return true }
+      if not distance(point, earlier) >= min_point_gap { return (earlier, point) }
     }
   }
 
-  false
+  none
 }
 
-fn has_loose_end(network: Network) -> Bool {
-  network.odd_points().any(point => network.lines_meeting_at(point) == 1)
+fn loose_end(network: Network) -> Int? {
+  network.odd_points().first_where(point => network.lines_meeting_at(point) == 1)
 }
 
-fn has_busy_junction(network: Network) -> Bool {
+fn busy_junction(network: Network) -> Int? {
   List
     .filled_by(network.point_count, point => network.lines_meeting_at(point))
-    .any(count => count > max_lines_meeting)
+    .find_where(count => count > max_lines_meeting)
 }
 
 // A near miss looks like a junction that isn't there, and a narrow fork looks like one line.
-fn has_crowded_lines(arranged: Arrangement) -> Bool {
+fn crowded_lines(arranged: Arrangement) -> Point? {
   for i, line in arranged.network.lines {
     samples = arranged.curves[i].samples(1.0)
     for j, other in arranged.network.lines {
       if i == j { continue }
       forks =
         [line.from, line.to].filter(end => other.ends_at(end) > 0).map(end => arranged.points[end])
-      if samples.any(sample => is_too_near(sample, arranged.curves[j], forks)) { return true }
+      near = samples.first_where(sample => is_too_near(sample, arranged.curves[j], forks))
+      if near is some(spot) { return spot }
     }
   }
 
-  false
+  none
 }
 
 fn is_too_near(sample: Point, other: Curve, forks: [Point]) -> Bool {

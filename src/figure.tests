@@ -1,3 +1,4 @@
+import vectors { vec2 }
 import ./samples { house_shapes, ring, rule, square }
 
 // A square whose top and bottom are joined by two more lines.
@@ -12,14 +13,14 @@ test "clear figures are accepted" {
 
 test "junctions have to be 6 mm apart" {
   expect Figure.of(ladder(10.0, 16.01)).points.size == 8
-  expect Figure.of(ladder(10.0, 15.99)) fails Flaw.crowded_points
+  expect Figure.of(ladder(10.0, 15.99)) fails Flaw.crowded_points(_, _)
 }
 
 test "three lines that nearly meet at one point are rejected" {
   cross = square(0.0, 0.0, 40.0) + [rule(0.0, 0.0, 40.0, 40.0), rule(40.0, 0.0, 0.0, 40.0)]
   expect Figure.of(cross + [rule(20.0, 0.0, 20.0, 40.0)]).points.size == 7
   x = each(20.0001, 20.1, 23.0)
-  expect Figure.of(cross + [rule(x, 0.0, x, 40.0)]) fails Flaw.crowded_points
+  expect Figure.of(cross + [rule(x, 0.0, x, 40.0)]) fails Flaw.crowded_points(_, _)
 }
 
 test "a figure in two parts is rejected" {
@@ -27,26 +28,45 @@ test "a figure in two parts is rejected" {
 }
 
 test "a loose end is rejected" {
-  expect Figure.of([ring(0.0, 0.0, 15.0), rule(-15.0, 0.0, 25.0, 0.0)]) fails Flaw.loose_end
+  expect Figure.of([ring(0.0, 0.0, 15.0), rule(-15.0, 0.0, 25.0, 0.0)]) fails Flaw.loose_end(_)
 }
 
 test "a circle that touches or nearly touches a line is rejected" {
   divided = square(0.0, 0.0, 40.0) + [rule(20.0, 0.0, 20.0, 40.0)]
   expect Figure.of(divided + [ring(20.0, 15.0, 8.0)]).points.size == 8
-  expect Figure.of(divided + [ring(12.0, 20.0, 8.0)]) fails Flaw.crowded_lines
-  expect Figure.of(divided + [ring(14.0, 20.0, 13.0)]) fails Flaw.crowded_lines
+  expect Figure.of(divided + [ring(12.0, 20.0, 8.0)]) fails Flaw.crowded_lines(_)
+  expect Figure.of(divided + [ring(14.0, 20.0, 13.0)]) fails Flaw.crowded_lines(_)
 }
 
 test "a narrow fork is rejected" {
   expect Figure.of(square(0.0, 0.0, 40.0) + [rule(0.0, 0.0, 40.0, 22.0)]).points.size == 5
-  expect Figure.of(square(0.0, 0.0, 40.0) + [rule(0.0, 0.0, 40.0, 12.0)]) fails Flaw.crowded_lines
+  expect Figure.of(square(0.0, 0.0, 40.0) + [rule(0.0, 0.0, 40.0, 12.0)]) fails Flaw.crowded_lines(
+    _
+  )
 }
 
 test "six lines may meet at a junction, but not seven" {
   diagonals = [rule(0.0, 0.0, 40.0, 40.0), rule(40.0, 0.0, 0.0, 40.0)]
   six = square(0.0, 0.0, 40.0) + diagonals + [rule(20.0, 0.0, 20.0, 40.0)]
   expect Figure.of(six).odd_count() == 6
-  expect Figure.of(six + [rule(20.0, 20.0, 40.0, 20.0)]) fails Flaw.busy_junction
+  expect Figure.of(six + [rule(20.0, 20.0, 40.0, 20.0)]) fails Flaw.busy_junction(_)
+}
+
+fn flaw_of(shapes: [Curve]) -> Flaw? {
+  _ = Figure.of(shapes) catch flaw { return flaw }
+  none
+}
+
+test "a flaw says where it is" {
+  expect flaw_of(ladder(10.0, 15.0)) == :crowded_points(vec2(10.0, 0.0), vec2(15.0, 0.0))
+  narrow = square(0.0, 0.0, 40.0) + [rule(40.0, 40.0, 0.0, 28.0)]
+  expect flaw_of(narrow) is some(:crowded_lines(spot)) and distance(spot, vec2(40.0, 40.0)) < 9.0
+}
+
+test "a line that overshoots, or a part that's just apart, isn't taken for close junctions" {
+  expect flaw_of(square(0.0, 0.0, 40.0) + [rule(20.0, 0.0, 20.0, 41.0)])
+    == :loose_end(vec2(20.0, 41.0))
+  expect flaw_of([ring(0.0, 0.0, 27.0), ring(0.0, 0.0, 22.0)]) == :not_connected
 }
 
 // A square with a circle outside it, whose one junction is the square's corner.

@@ -22,7 +22,7 @@ pub fn look_alikes(base: Figure, fewest: Size, most: Size, edit rng: Rng) -> Lis
     every figure in figures { has_room_for_marks(figure) }
   }
 
-  if has_crowded_marks(base) { return none }
+  if crowded_marks(base) is not none { return none }
   var chain: List<Figure> = [base]
   while chain[0].odd_count() > fewest { chain.insert(0, try varied(chain[0], true, edit rng)) }
 
@@ -45,13 +45,20 @@ pub spec fn has_room_for_marks(figure: Figure) -> Bool {
   }
 }
 
-fn has_crowded_marks(figure: Figure) -> Bool {
-  claim result == not has_room_for_marks(figure)
+// Returns two odd junctions that are too close, if there are any.
+pub fn crowded_marks(figure: Figure) -> (Point, Point)? {
+  claim (result is none) == has_room_for_marks(figure)
 
   odd = figure.network.odd_points()
-  not odd.all(one => odd.all(other => {
-    one == other or distance(figure.points[one], figure.points[other]) >= min_odd_gap
-  }))
+  for one in odd {
+    for other in odd {
+      if one != other and not distance(figure.points[one], figure.points[other]) >= min_odd_gap {
+        return (figure.points[one], figure.points[other])
+      }
+    }
+  }
+
+  none
 }
 
 // Changes one piece whose ends are both odd, or both even.
@@ -64,7 +71,7 @@ fn varied(figure: Figure, are_ends_odd: Bool, edit rng: Rng) -> Figure? {
     rng.shuffle(edit changes)
     for change in changes {
       changed = apply(figure, change) catch _ { continue }
-      if has_crowded_marks(changed) { continue }
+      if crowded_marks(changed) is not none { continue }
 
       // An added piece may run along a line that's there, or cut across others.
       expected = figure.odd_count() + if are_ends_odd { -2 } else { 2 }
