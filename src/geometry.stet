@@ -5,7 +5,7 @@ import vectors { Vec2, vec2 }
 pub type Point = Vec2<F64>
 
 // Points closer than this differ only by rounding.
-const tolerance = 1e-6
+pub const tolerance = 1e-6
 
 pub fn distance(a: Point, b: Point) -> F64 { (a - b).length() }
 
