@@ -8,7 +8,7 @@ import ./geometry { Curve, Point, circle, distance, polar, polygon, segment }
 pub data Shape { kind: Kind, origin: Point, tip: Point }
 
 pub type Kind = circle | polygon(Sides) | line
-pub type Sides = Int where 3 <= it <= 6
+pub type Sides = Int where 3 <= it <= 12
 
 pub fn Shape.curves(self) -> List<Curve> {
   match @kind {
@@ -44,6 +44,15 @@ pub fn Symmetry.copies(self, shape: Shape) -> List<Shape> {
 pub fn fitted(shapes: [Shape], width: F64) -> List<Shape> {
   require shapes.size > 0
 
+  Fit.of(shapes, width).applied_to(shapes)
+}
+
+// `center` is moved to (0, 0), and lengths are multiplied by `scale`.
+pub data Fit { center: Point, scale: F64 }
+
+pub fn Fit.of(shapes: [Shape], width: F64) -> Fit {
+  require shapes.size > 0
+
   var low = shapes[0].tip, high = shapes[0].tip
   for curve in all_curves(shapes) {
     // A whole circle begins at its right, so its quarters are its extremes.
@@ -53,6 +62,9 @@ pub fn fitted(shapes: [Shape], width: F64) -> List<Shape> {
     }
   }
 
-  scale = width / (high - low).max_abs_component()
-  shapes.map(shape => shape.moved(point => (point - low.mix(high, 0.5)) * scale))
+  Fit { center: low.mix(high, 0.5), scale: width / (high - low).max_abs_component() }
+}
+
+pub fn Fit.applied_to(self, shapes: [Shape]) -> List<Shape> {
+  shapes.map(shape => shape.moved(point => (point - @center) * @scale))
 }

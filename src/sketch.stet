@@ -1,0 +1,88 @@
+// A figure as the teacher gives it, and how her coordinates map to the page.
+import big { Integer }
+import decimal { Unbounded }
+import vectors { vec2 }
+import ./design { figure_width }
+import ./geometry { Curve, Point }
+import ./shapes { Fit, Kind, Shape, all_curves }
+
+// Her figures are a hair larger than their square, by under a hundred-millionth of a millimeter, so
+// that rounding can't bring a distance that's exactly at its limit below it.
+const width = figure_width * (1.0 + 1e-10)
+
+// A point in her coordinates, exactly as she wrote it. y is upward.
+pub data Position { x: Unbounded, y: Unbounded }
+
+// A `Shape` in her coordinates.
+pub data GivenShape { kind: Kind, origin: Position, tip: Position } where origin != tip
+
+// `curves` fill the figure's square. In her coordinates, `center` is the middle of that square, and
+// `millimeter` is the length that's printed as one.
+pub type Sketch { pub readonly curves: List<Curve>, center: Point, millimeter: F64 }
+
+pub fn Sketch.of(given: [GivenShape]) -> Sketch {
+  require given.size > 0
+
+  // The arithmetic is exact until the figure is about 1 wide and at (0, 0). Floats would distort
+  // one that's small and far from there.
+  positions = given.flat_map(shape => [shape.origin, shape.tip])
+  places =
+    positions.flat_map(each => [each.x.size().1, each.y.size().1]).max() else panic("a shape")
+  xs = in_order(positions.map(position => whole(position.x, places)))
+  ys = in_order(positions.map(position => whole(position.y, places)))
+  spans = in_order([xs[xs.size - 1].sub(xs[0]), ys[ys.size - 1].sub(ys[0])])
+  grid = Grid { places, left: xs[0], bottom: ys[0], span: spans[1] }
+
+  shapes = given.map(shape => Shape {
+    kind: shape.kind,
+    origin: grid.point(shape.origin),
+    tip: grid.point(shape.tip),
+  })
+
+  fit = Fit.of(shapes, width)
+  span = grid.float(grid.span)
+  Sketch {
+    curves: all_curves(fit.applied_to(shapes)),
+    center: vec2(grid.float(grid.left), grid.float(grid.bottom)) + flipped(fit.center) * span,
+    millimeter: span / fit.scale,
+  }
+}
+
+// Says where a point on the page is, as she would write it, to about a hundredth of a millimeter.
+pub fn Sketch.locate(self, point: Point) -> Text {
+  position = @center + flipped(point) * @millimeter
+  places = (2.0 - @millimeter.log10()).ceil().to_int_clamped(2, 15)
+  [position.x, position.y].map(each => (each.round_to(places) + 0.0).without_exponent()).join(",")
+}
+
+// On the page, y is downward.
+fn flipped(point: Point) -> Point { vec2(point.x, -point.y) }
+
+// The box around a figure's positions, in units of their last decimal place.
+data Grid { places: Int, left: Integer, bottom: Integer, span: Integer }
+
+fn Grid.point(self, position: Position) -> Point {
+  flipped(
+    vec2(
+      ratio(whole(position.x, @places).sub(@left), @span),
+      ratio(whole(position.y, @places).sub(@bottom), @span),
+    )
+  )
+}
+
+fn Grid.float(self, units: Integer) -> F64 { ratio(units, whole(Unbounded.of_int(1), @places)) }
+
+fn ratio(top: Integer, bottom: Integer) -> F64 {
+  top.divide_to_float(bottom) else panic("a shape has a size, and a coordinate has a limit")
+}
+
+// The number, with its point moved this many places to the right.
+fn whole(number: Unbounded, places: Int) -> Integer {
+  digits = "{number}".replace(".", "") + "0".repeat(places - number.size().1)
+  Integer.parse_decimal(digits, digits.size) else panic("that's a sign and digits")
+}
+
+fn in_order(take numbers: List<Integer>) -> List<Integer> {
+  numbers.sort_with((one, other) => one.compare(other) < 0)
+  numbers
+}
