@@ -78,7 +78,10 @@ fn ratio(top: Integer, bottom: Integer) -> F64 {
 
 // The number, with its point moved this many places to the right.
 fn whole(number: Unbounded, places: Int) -> Integer {
-  digits = "{number}".replace(".", "") + "0".repeat(places - number.size().1)
+  text = "{number}"
+  written = decimal.split(text) else panic("that's a number")
+  sign = if written.is_negative { "-" } else { "" }
+  digits = "{sign}{written.digits()}{"0".repeat(places + written.scale())}"
   Integer.parse_decimal(digits, digits.size) else panic("that's a sign and digits")
 }
 
