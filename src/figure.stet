@@ -7,7 +7,7 @@ import ./network { Network, is_one_piece }
 pub const min_point_gap = 6.0
 
 // The least distance between two lines, except where they're leaving the same point.
-const min_line_gap = 4.0
+pub const min_line_gap = 4.0
 
 // Lines that leave the same point have to part by this much for each millimeter that they travel.
 // That's an angle of about 26 degrees, so it also rules out shapes that only graze each other.
@@ -15,10 +15,10 @@ const min_spread = 0.44
 
 // A smaller circle is too small to trace. It may also graze a line unnoticed, since it can curl
 // away before the first place where `min_spread` is measured.
-const min_radius = 2.0
+pub const min_radius = 2.0
 
 // With more lines than this, a junction is hard to count, and a tangle in the key.
-const max_lines_meeting = 6
+pub const max_lines_meeting = 6
 
 // The points say where the trouble is.
 pub type Flaw =
@@ -27,6 +27,9 @@ pub type Flaw =
   | crowded_points(Point, Point)
   | busy_junction(Point)
   | crowded_lines(Point)
+  // `Figure.of` lets these two through.
+  | speck(center: Point)
+  | crowded_marks(Point, Point)
 
 pub type Figure {
   pub readonly network: Network,
@@ -73,8 +76,23 @@ pub fn Figure.odd_count(self) -> Int {
 
 // `Figure.of` mustn't reject these, since that would change the random draws that follow, and so
 // the good rows of old seeds. A sheet replaces a row that has one.
-pub fn Figure.has_speck(self) -> Bool {
-  @curves.any(curve => curve is :arc(arc) and not arc.radius >= min_radius)
+pub fn Figure.has_speck(self) -> Bool { @curves.any(is_speck) }
+
+pub fn is_speck(curve: Curve) -> Bool { curve is :arc(arc) and not arc.radius >= min_radius }
+
+// Finds a line that comes too near a circle between the samples that `Figure.of` takes. It can only
+// be too near by a few hundredths of a millimeter, and old seeds have to keep such figures.
+pub fn Figure.near_miss(self) -> Point? {
+  for i, line in @network.lines {
+    for j, other in @network.lines {
+      :arc(arc) = @curves[j] else continue
+      if other.ends_at(line.from) + other.ends_at(line.to) > 0 { continue }
+      nearest = @curves[i].at(@curves[i].nearest_place(arc.center))
+      if @curves[j].distance_to(nearest) < min_line_gap { return nearest }
+    }
+  }
+
+  none
 }
 
 fn crowded_points(points: [Point]) -> (Point, Point)? {
