@@ -1,4 +1,5 @@
 // Says whether two figures are the same to a reader, however each is placed and cut into lines.
+import math { tau }
 import vectors { vec2 }
 import ./figure { Figure }
 import ./geometry { Point, angle_of, distance, polar }
@@ -39,6 +40,23 @@ pub fn is_same_figure(one: Figure, other: Figure) -> Bool {
   }
 
   false
+}
+
+// The same, for figures that are each placed in a square around (0, 0). A teacher's may differ by
+// just under `ink_reach`, and matching a point of each would then hold them slightly askew. So they
+// are also compared as they stand, in each of the eight ways that one square fits on the other.
+pub fn is_same_in_square(one: Figure, other: Figure) -> Bool {
+  frame = Frame { center: vec2(0.0, 0.0), angle: 0.0, sense: 1.0 }
+  for quarters in 0..4 {
+    for sense in [1.0, -1.0] {
+      other_frame = Frame { ..frame, angle: tau * F64(quarters) / 4.0, sense }
+      if lies_on(one, frame, other, other_frame) and lies_on(other, other_frame, one, frame) {
+        return true
+      }
+    }
+  }
+
+  is_same_figure(one, other)
 }
 
 // A way to hold a figure. Its angles are measured around `center` from `angle`, clockwise if

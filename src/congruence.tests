@@ -65,3 +65,14 @@ test "the same piece in another place makes another figure, unless symmetry carr
   expect not is_same_figure(one, Figure.of(crossed + [rule(10.0, 0.0, 10.0, 40.0)]))
   expect not is_same_figure(one, Figure.of(crossed + [rule(0.0, 20.0, 20.0, 20.0)]))
 }
+
+fn box(width: F64, height: F64) -> Figure {
+  corners = [vec2(-width, -height), vec2(width, -height), vec2(width, height), vec2(-width, height)]
+  Figure.of(polygon(corners.map(corner => corner / 2.0)))
+}
+
+test "figures in their squares are the same until a line is 0.35 mm out" {
+  expect is_same_in_square(box(54.0, 30.0), each(box(54.0, 30.68), box(30.68, 54.0)))
+  expect not is_same_in_square(box(54.0, 30.0), each(box(54.0, 30.72), box(30.72, 54.0)))
+  expect is_same_in_square(box(40.0, 40.0), Figure.of(square(-13.0, -27.0, 40.0)))
+}

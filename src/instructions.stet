@@ -6,6 +6,7 @@ import ./sketch { GivenShape, Position, Sketch }
 
 const max_places = 9
 const max_coordinate = 1000
+pub const max_strokes = 6
 
 // The most circles and straight sides that one figure may be given.
 const max_curves = 100

@@ -49,3 +49,6 @@ pub fn house_shapes() -> List<Curve> {
   roof = polygon([vec2(-15.0, -5.0), vec2(0.0, -25.0), vec2(15.0, -5.0)])
   square(-15.0, -5.0, 30.0) + roof + [rule(-15.0, -5.0, 15.0, 25.0), rule(15.0, -5.0, -15.0, 25.0)]
 }
+
+// The house, as a teacher would write it.
+pub const house_text = "figure\npolygon 0,0 6,0 6,6 0,6\nline 0,0 6,6 3,9 0,6 6,0\n"

@@ -1,0 +1,106 @@
+// Makes a sheet of the teacher's own figures, or tells her what to mend.
+import ./congruence { is_same_in_square }
+import ./figure { Figure, Flaw, max_lines_meeting, min_line_gap, min_point_gap, min_radius }
+import ./handout { Handout, label }
+import ./ink
+import ./instructions { Entry, max_strokes, read_entries }
+import ./puzzle { Puzzle }
+import ./sketch { Sketch }
+import ./variation { has_room_for_marks, min_odd_gap }
+
+// A `Figure` keeps the other rules for a figure, and a `Puzzle` has the fewest strokes.
+pub type Lesson { pub readonly puzzles: List<Puzzle> }
+  claim 1 <= @puzzles.size <= 9
+  claim every puzzle in @puzzles { is_fit_to_print(puzzle) }
+  // No figure is there twice.
+  claim every place, puzzle in @puzzles {
+    every earlier in 0..place {
+      not is_same_in_square(@puzzles[earlier].figure, puzzle.figure)
+    }
+  }
+
+// The limits are spelled out, so that this doesn't depend on the code that it judges.
+spec fn is_fit_to_print(puzzle: Puzzle) -> Bool {
+  puzzle.strokes.size <= 6
+    and has_room_for_marks(puzzle.figure)
+    and every curve in puzzle.figure.curves {
+      if curve is :arc(arc) { arc.radius >= 2.0 }
+    }
+}
+
+// The message says where the fault is, and what to mend.
+pub data Refusal { message: Text }
+
+pub fn Lesson.read(text: Str) -> Lesson {
+  entries = read_entries(text) catch bad {
+    fail Refusal { message: "line {bad.number}: {bad.advice}" }
+  }
+
+  if entries.is_empty() { fail Refusal { message: "there's no `figure` in it" } }
+  Lesson.make(entries)
+}
+
+fn Lesson.make(entries: [Entry]) -> Lesson {
+  require 1 <= entries.size <= 9
+
+  var puzzles = List<Puzzle>()
+  for place, entry in entries {
+    :figure(sketch) = entry
+    figure = given_figure(place, sketch)
+    if puzzles.find_where(puzzle => is_same_in_square(puzzle.figure, figure)) is some(earlier) {
+      both = "{label(earlier)} and {label(place)}"
+      fail Refusal { message: "{both} are the same figure once they're scaled, so change one" }
+    }
+
+    puzzles.push(Puzzle.solve(figure))
+  }
+
+  Lesson { puzzles }
+}
+
+pub fn Lesson.handout(self, name: Str) -> Handout {
+  Handout { series: "own", name, puzzles: @puzzles }
+}
+
+fn given_figure(place: Size, sketch: Sketch) -> Figure {
+  figure = ink.figure_of(sketch.curves) catch flaw { fail refusal_at(place, advice(flaw, sketch)) }
+  strokes = figure.odd_count() / 2
+  if strokes > max_strokes {
+    fail refusal_at(
+      place,
+      "it needs {strokes} strokes, and a figure may need at most {max_strokes}",
+    )
+  }
+
+  figure
+}
+
+fn refusal_at(place: Size, advice: Str) -> Refusal {
+  Refusal { message: "{label(place)}: {advice}" }
+}
+
+fn advice(flaw: Flaw, sketch: Sketch) -> Text {
+  match flaw {
+    :loose_end(end) => "there's a loose end at {sketch.locate(end)}. A line has to end on another"
+    :not_connected => "it's in separate parts. A figure has to be connected, all in one piece"
+    :crowded_points(one, other) => {
+      "the junctions or corners at {sketch.locate(one)} and {sketch.locate(other)} are too close. "
+        + "They have to be {min_point_gap} mm apart on the page"
+    }
+    :crowded_marks(one, other) => {
+      "the odd junctions at {sketch.locate(one)} and {sketch.locate(other)} are too close. "
+        + "They have to be {min_odd_gap} mm apart on the page"
+    }
+    :busy_junction(junction) => {
+      "too many lines meet at {sketch.locate(junction)}. At most {max_lines_meeting} may"
+    }
+    :crowded_lines(spot) => {
+      "two lines are too close near {sketch.locate(spot)}. They have to stay {min_line_gap} mm "
+        + "apart on the page, or meet at an angle of about 26 degrees or more, without grazing"
+    }
+    :speck(center) => {
+      "the circle around {sketch.locate(center)} is too small to trace. "
+        + "Its radius has to be {min_radius} mm or more on the page"
+    }
+  }
+}

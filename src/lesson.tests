@@ -1,0 +1,69 @@
+import ./samples { house_text }
+
+fn outcome(text: Str) -> Text {
+  lesson = Lesson.read(text) catch refusal { return refusal.message }
+  lesson.handout("test").answers()
+}
+
+fn outcome_of(shapes: Str) -> Text { outcome("figure\n{shapes}") }
+
+const square = "polygon 0,0 54,0 54,54 0,54\n"
+
+test "exactly 6 mm between corners is enough, and less isn't" {
+  expect outcome_of("polygon 0,0 0.9,0 0.9,0.7 0.8,0.7 0.8,0.8 0.7,0.8 0.7,0.9 0,0.9")
+    == "1a  1 stroke, 0 odd junctions\n"
+  expect outcome_of("polygon 0,0 9,0 9,0.99999 0,0.99999").contains("6 mm")
+}
+
+test "exactly 9 mm between odd junctions is enough, and less isn't" {
+  barred = "polygon 0,0 0.6,0 0.6,0.4 0,0.4\nline 0.2,0 0.2,0.4\n"
+  expect outcome_of(barred + "line 0.3,0 0.3,0.4") == "1a  2 strokes, 4 odd junctions\n"
+  expect outcome_of(barred + "line 0.299999,0 0.299999,0.4").contains("9 mm")
+}
+
+test "so are exactly 4 mm between lines, and a radius of 2 mm" {
+  expect outcome_of("polygon 0,0 54,0 54,20 27,4 0,20") == "1a  1 stroke, 0 odd junctions\n"
+  expect outcome_of("polygon 0,0 54,0 54,20 27,3.9999 0,20").contains("4 mm")
+  expect outcome_of("polygon 0,0 54,0 27,27\ncircle 27,29 27,27")
+    == "1a  1 stroke, 0 odd junctions\n"
+  expect outcome_of("polygon 0,0 54,0 27,27\ncircle 27,28.9999 27,27").contains("2 mm")
+}
+
+test "a figure that breaks a rule is refused, with its place, the rule and the spot" {
+  (shapes, expected) = each(
+    (square + "line 20,0 20,53", "there's a loose end at 20,53."),
+    (square + "circle 27,27 27,20", "it's in separate parts."),
+    (square + "line 5,0 5,54", "the junctions or corners at 0,54 and 5,54 are too close."),
+    (square + "line 20,0 20,54\nline 28,54 54,20", "the odd junctions at 20,54 and 28,54 are too"),
+    (
+      square + "polygon 0,0 54,54 0,54 54,0\nline 27,0 27,54\nline 0,27 27,27",
+      "too many lines meet at 27,27.",
+    ),
+    (square + "circle 27,27 27,0", "two lines are too close near "),
+    (square + "circle -1,-1 0,0", "the circle around -1,-1 is too small"),
+  )
+
+  expect outcome("{house_text}figure\n{shapes}").starts_with("1b: {expected}")
+}
+
+fn grid(columns: Int, rows: Int) -> Text {
+  var shapes = ""
+  for x in 0..=columns { shapes.add("line {x},0 {x},{rows}\n") }
+  for y in 0..=rows { shapes.add("line 0,{y} {columns},{y}\n") }
+  shapes
+}
+
+test "a figure may need six strokes, but not seven" {
+  expect outcome_of(grid(4, 4)) == "1a  6 strokes, 12 odd junctions\n"
+  expect outcome_of(grid(5, 4)).starts_with("1a: it needs 7 strokes")
+}
+
+test "the same figure twice is refused with both places, and a file with none is refused too" {
+  on_its_side = "figure\npolygon 10,0 12,0 13,1 12,2 10,2\nline 12,0 12,2 10,0\nline 10,2 12,0\n"
+  expect outcome("{house_text}figure\ncircle 0,0 1,0\n{on_its_side}").starts_with("1a and 1c are")
+  expect outcome("# Monday\n") == "there's no `figure` in it"
+}
+
+test "a square and a diamond differ, since they're scaled to different sizes" {
+  expect Lesson.read("figure\nregular 4 0,0 1,1\nfigure\nregular 4 0,0 0,1").puzzles.size == 2
+}
