@@ -25,7 +25,7 @@ const wording = Wording {
 }
 
 // There's one for each stroke of the hardest figure. Color-blind readers can tell these apart.
-const colors: List<Text> = ["#0072b2", "#d55e00", "#009e73", "#882255"]
+const colors: List<Text> = ["#0072b2", "#d55e00", "#009e73", "#882255", "#56b4e9", "#000000"]
 
 const ring_radius = 2.9
 const ring_edge = 0.3

@@ -1,20 +1,26 @@
 // strokes FOLDER [--level LEVEL] [--seed N]
+// strokes FOLDER --figures FILE
 import cli
 import io
+import system
 import ./handout { Handout }
 import ./key
+import ./lesson { Lesson, Refusal }
 import ./sheet { Level, Sheet }
 import ./worksheet
 
 // Makes a page of figures to trace in as few strokes as possible, and prints the answers.
 data Options {
-  folder: cli.File,        // where to save the pages
-  level: Level = :medium,  // how many lines the figures have
-  seed: u64?,              // make this sheet again, and not a random one
+  folder: cli.File,    // where to save the pages
+  level: Level?,       // how many lines the figures have (default: medium)
+  seed: u64?,          // make this sheet again, and not a random one
+  figures: cli.File?,  // make the sheet from your own figures, which this file describes
 }
+  where figures is none or (level is none and seed is none),
+    "--figures can't be given with --level or --seed"
 
 Options is cli.Cli {
-  folder as "FOLDER", level as "--level LEVEL", seed as "--seed N"
+  folder as "FOLDER", level as "--level LEVEL", seed as "--seed N", figures as "--figures FILE"
 }
 
 // A random seed is kept short, since a teacher may copy it from a printed page.
@@ -27,9 +33,29 @@ fn save_page(folder: cli.File, handout: Handout, page: Str, contents: Str) {
   io.write_stdout("Saved {name}\n")
 }
 
+// The file's name, without its folder and its last extension.
+fn stem(path: Str) -> Str {
+  (before, after) = path.cut_last('/')
+  name = after else before
+  (start, _) = name.cut_last('.')
+  if start.is_empty() { name } else { start }
+}
+
+fn own_handout(file: cli.File) -> Handout {
+  // A comment needn't be UTF-8. Anywhere else, a stray byte makes a bad instruction.
+  text = io.read(file.path()).utf8_lossy()
+  Lesson.read(text).handout(stem(file.text()))
+}
+
 fn run(options: Options) {
+  // This comes first, so that a refusal leaves nothing behind.
+  own = if options.figures is some(file) { own_handout(file) } else { none }
   io.make_folders(options.folder.path())
-  handout = Sheet.make(options.level, options.seed else u64(Random.below(random_seeds))).handout()
+  handout = own else {
+    seed = options.seed else u64(Random.below(random_seeds))
+    Sheet.make(options.level else :medium, seed).handout()
+  }
+
   save_page(options.folder, handout, "puzzles", worksheet.draw(handout))
   save_page(options.folder, handout, "key", key.draw(handout))
   io.write_stdout(handout.answers())
@@ -37,6 +63,12 @@ fn run(options: Options) {
 
 fn main() -> u8 {
   options = cli.read<Options>("strokes") catch e { return cli.report(e) }
-  run(options) catch e { return io.report(1, "strokes: {e}") }
+  run(options) catch e {
+    return match e {
+      Refusal(refusal) => io.report(1, "strokes: {system.unquoted_line(refusal.message)}")
+      io.Error(error) => io.report(1, "strokes: {error}")
+    }
+  }
+
   0
 }

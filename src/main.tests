@@ -1,5 +1,6 @@
 // These tests run the real main on a simulated machine.
-import server/scenarios { read_file, run_command }
+import server/scenarios { CommandResult, read_file, run_command, write_file }
+import ./samples { house_text }
 
 fn with_tool(scene: fn()) {
   scenarios.run(main, autostart: false, files: [("taken", "")], scene)
@@ -29,5 +30,112 @@ test "a folder that can't be made exits with 1" with scenarios {
   with_tool(() => {
     ran = run_command("taken")
     expect ran.exit_code == 1 and ran.stdout == "" and ran.stderr.starts_with("strokes: \"taken\"")
+  })
+}
+
+fn run_figures(path: Str, text: [u8]) -> CommandResult {
+  write_file(path, text)
+  run_command("sheets --figures {path}")
+}
+
+test "saves her own figures under their file's name, and prints their answers" with scenarios {
+  text = """
+    figure
+    circle 0,0 1,0
+    circle 0,0 0,1
+    figure
+    polygon 0,0 4,0 2,3 0,0
+    figure
+    line 0,0 0.1,0 6,0 6,6 0,6 0,0
+    line 6,0 5.8,0
+    line 0,0 3.1,3.1
+    line 2.9,2.9 6,6
+    polygon 0,6 6,6 3,9
+    line 6,0 0,6
+    """
+  stdout = """
+    Saved own-start-puzzles.svg
+    Saved own-start-key.svg
+    1a  1 stroke, 0 odd junctions
+    1b  1 stroke, 0 odd junctions
+    1c  1 stroke, 2 odd junctions
+
+    """
+  handout = Lesson.read(text).handout("start")
+  with_tool(() => {
+    expect run_figures("week2/start.txt", text) == CommandResult { exit_code: 0, stdout }
+    expect read_file("sheets/own-start-puzzles.svg") == worksheet.draw(handout)
+    expect read_file("sheets/own-start-key.svg") == key.draw(handout)
+  })
+}
+
+expect stem("week.2/a.b.txt") == "a.b"
+  and stem("week.2/start") == "start"
+  and stem(".txt") == ".txt"
+
+test "her figures may be exactly at the limits, and need six strokes" with scenarios {
+  text = """
+    figure  # corners 6 mm apart
+    polygon 0,0 0.9,0 0.9,0.7 0.8,0.7 0.8,0.8 0.7,0.8 0.7,0.9 0,0.9
+    figure  # odd junctions 9 mm apart
+    polygon 0,0 0.6,0 0.6,0.4 0,0.4
+    line 0.2,0 0.2,0.4
+    line 0.3,0 0.3,0.4
+    figure  # sixteen squares, six strokes
+    polygon 0,0 4,0 4,4 0,4
+    line 1,0 1,4
+    line 2,0 2,4
+    line 3,0 3,4
+    line 0,1 4,1
+    line 0,2 4,2
+    line 0,3 4,3
+    """
+  stdout = """
+    Saved own-tight-puzzles.svg
+    Saved own-tight-key.svg
+    1a  1 stroke, 0 odd junctions
+    1b  2 strokes, 4 odd junctions
+    1c  6 strokes, 12 odd junctions
+
+    """
+  with_tool(() => {
+    expect run_figures("tight.txt", text) == CommandResult { exit_code: 0, stdout }
+  })
+}
+
+test "a refusal exits with 1, saves no page, and says where the fault is" with scenarios {
+  crossed = "figure\npolygon 0,0 100,0 100,100 0,100\nline 0,0 100,100\nline 0,100 100,0\n"
+  on_its_side = "figure\npolygon 10,0 12,0 13,1 12,2 10,2\nline 12,0 12,2 10,0\nline 10,2 12,0\n"
+  (text, message) = each(
+    ("{house_text}{crossed}line 55,0 55,100\n", "1b: the junctions or corners at 50,50 and 55,45"),
+    ("figure\nregular 4 0,0 4,4\ncircle 0,0 2,0\n", "1a: it's in separate parts"),
+    ("{house_text}figure\ncircle 0,0 1,0\n{on_its_side}", "1a and 1c are the same figure"),
+    ("# Monday\n\nfigure\ncircle 0,0 5\n", "line 4: `5` isn't a point"),
+    ("", "there's no `figure`"),
+  )
+
+  with_tool(() => {
+    ran = run_figures("bad.txt", text)
+    expect ran.exit_code == 1 and ran.stdout == "" and ran.stderr.starts_with("strokes: {message}")
+    expect read_file("sheets/own-bad-puzzles.svg") is none
+    expect read_file("sheets/own-bad-key.svg") is none
+  })
+}
+
+test "a file that can't be read is refused, but a comment may hold any bytes" with scenarios {
+  with_tool(() => {
+    ran = run_command("sheets --figures missing.txt")
+    expect ran.exit_code == 1 and ran.stdout == "" and ran.stderr.contains("missing.txt")
+    expect run_figures("latin.txt", concat([house_text, "# caf", [u8(0xe9)]])).exit_code == 0
+    expect run_figures("latin.txt", concat([house_text, [u8(0xe9)]])).stderr.contains("line 4")
+  })
+}
+
+test "--figures with a level or a seed is a wrong command line" with scenarios {
+  option = each("--level medium", "--seed 0")
+  with_tool(() => {
+    write_file("house.txt", house_text)
+    ran = run_command("sheets --figures house.txt {option}")
+    expect ran.exit_code == 2 and ran.stdout == ""
   })
 }
