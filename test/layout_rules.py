@@ -55,18 +55,18 @@ def check_true_size(page):
     assert styles == ["@page{size:A4;margin:0}"], "a browser wouldn't print it at its true size"
 
 
-def check_layout(page, sheet_name):
+def check_layout(page, sheet_name, count):
     check_true_size(page)
     paper, *content = [element for element in page if tag_of(element) not in ["title", "style"]]
     assert tag_of(paper) == "rect" and paper.get("fill") == "#fff", "the paper isn't white"
     groups = [element for element in content if tag_of(element) == "g"]
     texts = [element for element in content if tag_of(element) == "text"]
     assert len(groups) + len(texts) == len(content), "something else is on the page"
-    assert any(text.text == sheet_name for text in texts), "the level and the seed are missing"
+    assert any(text.text == sheet_name for text in texts), "the sheet's name is missing"
 
     # Each block is a line of text, or a figure with its rings and numbers.
     blocks, figures = [(text.text, box_of_text(text)) for text in texts], []
-    for name, group in zip(NAMES, groups, strict=True):
+    for name, group in zip(NAMES[:count], groups, strict=True):
         assert set(group.attrib) == {"id", "transform"}, "a figure has a style that isn't read"
         *numbers, label, caption = [element for element in group if tag_of(element) == "text"]
         assert label.text == name and group.get("id") == f"figure-{name}", "a name is wrong"

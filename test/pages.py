@@ -42,10 +42,10 @@ def check_sheet(level, seed):
         return check_pages(level, seed, pages, printed)
 
 
-def check_pages(level, seed, pages, printed):
-    """Returns the stroke counts of each row."""
+def check_places(sheet_name, count, pages, printed):
+    """Checks the rules that every sheet keeps, and returns its figures."""
     for page in pages:
-        check_layout(page, f"{level} {seed}")
+        check_layout(page, sheet_name, count)
     puzzles, key = map(groups, pages)
     assert [g.attrib for g in puzzles] == [g.attrib for g in key], "an answer is in another place"
     figures = [Figure(group) for group in puzzles]
@@ -59,6 +59,12 @@ def check_pages(level, seed, pages, printed):
             check_numbers(group)
             assert f"{name}  {check_marks(figure, group)}\n" in printed, "it printed another answer"
     check_no_repeat(figures, puzzles)
+    return figures
+
+
+def check_pages(level, seed, pages, printed):
+    """Returns the stroke counts of each row."""
+    figures, puzzles = check_places(f"{level} {seed}", 9, pages, printed), groups(pages[0])
     rows = [slice(first, first + 3) for first in [0, 3, 6]]
     for index, row in enumerate(rows):
         with about(f"row {index + 1}"):

@@ -31,6 +31,9 @@ def check_no_repeat(figures, groups):
 
 def is_same(one, picture, other, other_picture):
     """Lays the two farthest corners of one figure on each pair of the other's, both ways up."""
+    if not corners(one) or not corners(other):  # A lone circle is centered, and needn't be turned.
+        return (is_inked(other_picture, itertools.chain(*one.lines))
+                and is_inked(picture, itertools.chain(*other.lines)))
     a, b = max(itertools.combinations(corners(one), 2), key=lambda pair: abs(pair[0] - pair[1]))
     for c, d in itertools.permutations(corners(other), 2):
         if abs(abs(a - b) - abs(c - d)) < 0.7:

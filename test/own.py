@@ -1,0 +1,90 @@
+#!/usr/bin/env python3
+"""Checks the saved pages of sheets that $PROGRAM makes from a teacher's own figures."""
+import multiprocessing
+import os
+import pathlib
+import subprocess
+import xml.etree.ElementTree as xml
+
+from ink_rules import check_ink, places_in
+from pages import about, check_places
+
+HOUSE = "figure\npolygon 0,0 6,0 6,6 0,6\nline 0,0 6,6 3,9 0,6 6,0\n"
+
+
+def grid(size):
+    return "figure\n" + "".join(
+        f"line {i},0 {i},{size}\nline 0,{i} {size},{i}\n" for i in range(size + 1))
+
+
+SHEETS = {
+    "start": """
+        figure
+        circle 0,0 1,0
+        circle 0,0 0,1
+        figure
+        polygon 0,0 4,0 2,3 0,0
+        figure
+        line 0,0 0.1,0 6,0 6,6 0,6 0,0
+        line 6,0 5.8,0
+        line 0,0 3.1,3.1
+        line 2.9,2.9 6,6
+        polygon 0,6 6,6 3,9
+        line 6,0 0,6
+        """,
+    "tight": """
+        figure  # corners 6 mm apart
+        polygon 0,0 0.9,0 0.9,0.7 0.8,0.7 0.8,0.8 0.7,0.8 0.7,0.9 0,0.9
+        figure  # odd junctions 9 mm apart
+        polygon 0,0 0.6,0 0.6,0.4 0,0.4
+        line 0.2,0 0.2,0.4
+        line 0.3,0 0.3,0.4
+        """ + grid(4),
+    "odd <shapes> & sizes": """
+        figure  # a circle of 2 mm
+        polygon 0,0 54,0 27,27
+        circle 27,29 27,27
+        figure  # as thin as a figure can be
+        polygon -1000,0 800,0 800,200 -1000,200
+        figure  # tiny, and far out
+        regular 12 999.9999999997,-999 999.9999999998,-999
+        figure  # a pentagon in a ring
+        regular 5 0,0 0,1
+        circle 0,0 0,1
+        figure
+        circle 0,0 2,0
+        circle 2,0 0,0
+        line 0,0 2,0
+        """,
+}
+
+
+def run(name, text):
+    pathlib.Path(f"{name}.txt").write_text(text)
+    command = [os.environ["PROGRAM"], name, "--figures", f"{name}.txt"]
+    return subprocess.run(command, capture_output=True, text=True)
+
+
+def check_sheet(name, text):
+    ran = run(name, text)
+    with about(name):
+        assert ran.returncode == 0, ran.stderr
+        pages = [xml.parse(f"{name}/own-{name}-{page}.svg").getroot() for page in ["puzzles", "key"]]
+        places = places_in(text)
+        figures = check_places(f"own {name}", len(places), pages, ran.stdout)
+        for number, (place, figure) in enumerate(zip(places, figures), 1):
+            with about(f"figure {number}"):
+                check_ink(figure, place)
+
+        # The same file always gives the same pages.
+        saved = {page: page.read_bytes() for page in pathlib.Path(name).iterdir()}
+        assert run(name, text).stdout == ran.stdout and len(saved) == 2
+        assert all(page.read_bytes() == contents for page, contents in saved.items())
+
+
+if __name__ == "__main__":
+    with multiprocessing.Pool(2) as pool:
+        pool.starmap(check_sheet, SHEETS.items(), chunksize=1)
+
+    refused = run("twice", HOUSE * 2)
+    assert (refused.returncode, refused.stdout) == (1, "") and not os.path.exists("twice")
