@@ -12,7 +12,7 @@ import ./worksheet
 // Makes a page of figures to trace in as few strokes as possible, and prints the answers.
 data Options {
   folder: cli.File,    // where to save the pages
-  level: Level?,       // how many lines the figures have (default: medium)
+  level: Level?,       // how many lines the figures have, which is medium if you leave it out
   seed: u64?,          // make this sheet again, and not a random one
   figures: cli.File?,  // make the sheet from your own figures, which this file describes
 }

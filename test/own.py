@@ -56,6 +56,8 @@ SHEETS = {
         circle 2,0 0,0
         line 0,0 2,0
         """,
+    # The longest names that go beside the title, and some that don't. No file's can be much longer.
+    **{name: HOUSE for name in ["a" * 25, "W" * 14, "a" * 26, "W" * 60, "m" * 230]},
 }
 
 
