@@ -37,7 +37,7 @@ pub fn find_strokes(network: Network, bend: fn(Step, Step) -> F64) -> List<Strok
 // Two steps that leave the same point. The pencil can come in along either and leave by the other.
 data Turn { one: Step, other: Step }
 
-fn all_steps(network: Network) -> List<Step> {
+pub fn all_steps(network: Network) -> List<Step> {
   List.filled_by(2 * network.lines.size, i => Step { line: i / 2, is_reversed: i % 2 == 1 })
 }
 

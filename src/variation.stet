@@ -95,10 +95,10 @@ fn removals(figure: Figure, are_ends_odd: Bool) -> List<Change> {
 }
 
 // Where an added piece can end. In the middle of a line, `along` is that line's direction.
-data Landing { point: Point, along: Point? }
+pub data Landing { point: Point, along: Point? }
 
 // A piece that meets the middle of a line at a slant looks like a slip of the pen.
-fn Landing.suits(self, piece: Curve) -> Bool {
+pub fn Landing.suits(self, piece: Curve) -> Bool {
   along = @along else return true
   along.dot(piece.heading(0.0)).abs() < 0.01
 }
