@@ -1,0 +1,56 @@
+import vectors { vec2 }
+import ./geometry { polygon }
+import ./samples { house_shapes, ring, rule, square }
+
+// The lines of `one` that `other` lacks, each as long as it goes on.
+fn missing(one: Figure, other: Figure) -> List<Curve> {
+  ink.merged(
+    one.curves.filter(curve => not other.curves.any(each => each.passes_through(curve.at(0.37))))
+  )
+}
+
+fn found(base: Figure, odd_count: Int, taken: [Figure] = []) -> Figure {
+  figure = look_alike(base, odd_count, taken) else panic("there's a look-alike")
+  expect figure.odd_count() == odd_count
+  figure
+}
+
+// How many pieces were added, and how many were removed.
+fn changes(base: Figure, odd_count: Int) -> (Int, Int) {
+  figure = found(base, odd_count)
+  (missing(figure, base).size, missing(base, figure).size)
+}
+
+fn envelope() -> List<Curve> {
+  square(0.0, 0.0, 54.0) + [rule(0.0, 0.0, 54.0, 54.0), rule(0.0, 54.0, 54.0, 0.0)]
+}
+
+test "it takes a piece for every two odd junctions, and no more than three" {
+  house = ink.figure_of(house_shapes())
+  pieces = each(1, 2, 3)
+  (added, removed) = changes(house, 2 + 2 * pieces)
+  expect added + removed == pieces
+  expect look_alike(house, 10, []) is none
+}
+
+test "a piece may be long" { expect changes(ink.figure_of(envelope()), 2) == (0, 1) }
+
+test "a figure with no junction, or no corner, has look-alikes too" {
+  base = ink.figure_of(each(square(0.0, 0.0, 54.0), [ring(0.0, 0.0, 27.0)]))
+  expect changes(base, 4) == (2, 0) and changes(base, 6) == (3, 0)
+}
+
+test "each look-alike is new" {
+  house = ink.figure_of(house_shapes())
+  var taken = List<Figure>()
+  for _ in 0..8 {
+    figure = found(house, 4, taken)
+    expect not taken.any(other => is_same_in_square(other, figure))
+    taken.push(figure)
+  }
+}
+
+test "a figure that's too small for another piece has none" {
+  strip = polygon([vec2(0.0, 0.0), vec2(12.0, 0.0), vec2(12.0, 6.0), vec2(0.0, 6.0)])
+  expect look_alike(ink.figure_of(strip), 4, []) is none
+}
