@@ -11,8 +11,10 @@ pub const max_strokes = 6
 // The most circles and straight sides that one figure may be given.
 const max_curves = 100
 
-// What she asks for in one place of the sheet.
-pub type Entry = figure(Sketch)
+pub type Strokes = Int where 1 <= it <= max_strokes
+
+// What she asks for in one place of the sheet. `original` is the place of a look-alike's figure.
+pub type Entry = figure(Sketch) | alike(original: Size, strokes: Strokes)
 
 // `advice` says what to mend. Lines are numbered from 1.
 pub data BadLine { number: Int, advice: Text }
@@ -20,7 +22,7 @@ pub data BadLine { number: Int, advice: Text }
 // The same, before its line is known.
 data Mistake { advice: Text }
 
-type Instruction = figure | shapes(List<GivenShape>)
+type Instruction = figure | alike(Strokes) | shapes(List<GivenShape>)
 
 // A figure whose shapes are still being read.
 data Draft { line_number: Int, shapes: List<GivenShape> }
@@ -52,7 +54,13 @@ pub fn read_entries(text: Str) -> List<Entry> {
       fail BadLine { number, advice: "a sheet has only {max_places} places, and they're taken" }
     }
 
-    draft = Draft { line_number: number, shapes: [] }
+    if instruction is :alike(strokes) {
+      original = entries.find_last_where(entry => entry is :figure(_))
+        else fail BadLine { number, advice: "put a `figure` before this `alike`" }
+      entries.push(:alike(original, strokes))
+    } else {
+      draft = Draft { line_number: number, shapes: [] }
+    }
   }
 
   if draft is some(last) { entries.push(last.finished(entries.size)) }
@@ -80,6 +88,13 @@ fn read_instruction(name: Str, words: [Str]) -> Instruction {
 
       :figure
     }
+    "alike" => {
+      strokes = read_strokes(words) else fail Mistake {
+        advice: "`alike` needs just a number of strokes, from 1 to {max_strokes}",
+      }
+
+      :alike(strokes)
+    }
     "line" => {
       points = read_points(words)
       if points.size < 2 { fail Mistake { advice: "a `line` needs two or more points" } }
@@ -105,7 +120,9 @@ fn read_instruction(name: Str, words: [Str]) -> Instruction {
         else fail Mistake { advice: "`regular {sides}` needs its center, and then one corner" }
       :shapes([GivenShape { kind: :polygon(sides), origin, tip }])
     }
-    else => fail Mistake { advice: "`{name}` isn't figure, line, polygon, circle or regular" }
+    else => fail Mistake {
+      advice: "`{name}` isn't figure, alike, line, polygon, circle or regular",
+    }
   }
 }
 
@@ -115,6 +132,11 @@ fn sides_through(points: [Position]) -> List<GivenShape> {
     origin: points[i],
     tip: points[i + 1],
   })
+}
+
+fn read_strokes(words: [Str]) -> Strokes? {
+  [word] = words else return none
+  Strokes.of(try word.parse_digits(10))
 }
 
 fn read_sides(words: [Str]) -> Sides? { Sides.of(try (try words.first()).parse_digits(10)) }

@@ -43,6 +43,11 @@ test "a bad instruction is refused with its line" {
     "square 0,0 1,1",
     "Figure",
     "figure house",
+    "alike",
+    "alike 0",
+    "alike 7",
+    "alike 2.5",
+    "alike 2 3",
     "line",
     "line 0,0",
     "line 0,0 1,1 1.0,1.00 2,0",
@@ -84,4 +89,14 @@ test "a sheet has at most nine places" {
   figure = "figure\ncircle 0,0 1,0\n"
   expect sizes(figure.repeat(9)).size == 9
   expect sizes(figure.repeat(10)) fails BadLine { number: 19, .. }
+  expect sizes(figure + "alike 2\n".repeat(9)) fails BadLine { number: 11, .. }
+}
+
+test "an alike is of the last figure, and no shapes follow it" {
+  figure = "figure\ncircle 0,0 1,0\n"
+  entries = read_entries("{figure}alike 6\n{figure}alike 1\nalike 2")
+  expect entries is [:figure(_), :alike(0, 6), :figure(_), :alike(2, 1), :alike(2, 2)]
+  expect sizes("\nalike 2\n{figure}") fails BadLine { number: 2, .. }
+  expect sizes("figure\nalike 2") fails BadLine { number: 1, .. }
+  expect sizes("{figure}alike 2\nline 0,0 1,0") fails BadLine { number: 4, .. }
 }

@@ -1,9 +1,11 @@
 // Makes a sheet of the teacher's own figures, or tells her what to mend.
+import ./alike { look_alike }
 import ./congruence { is_same_in_square }
+import ./cover { fewest_strokes }
 import ./figure { Figure, Flaw, max_lines_meeting, min_line_gap, min_point_gap, min_radius }
 import ./handout { Handout, label }
 import ./ink
-import ./instructions { Entry, max_strokes, read_entries }
+import ./instructions { Entry, Strokes, max_strokes, read_entries }
 import ./puzzle { Puzzle }
 import ./sketch { Sketch }
 import ./variation { has_room_for_marks, min_odd_gap }
@@ -42,11 +44,33 @@ pub fn Lesson.read(text: Str) -> Lesson {
 
 fn Lesson.make(entries: [Entry]) -> Lesson {
   require 1 <= entries.size <= 9
+  claim if succeeds { result.puzzles.size == entries.size }
 
-  var puzzles = List<Puzzle>()
+  // A look-alike needs the strokes that she asked for, and has two odd junctions for each.
+  claim if succeeds {
+    every place, entry in entries {
+      if entry is :alike(_, strokes) {
+        result.puzzles[place].strokes.size == strokes
+          and result.puzzles[place].figure.odd_count() == 2 * strokes
+      }
+    }
+  }
+
+  // Her own figures come first, so that no look-alike repeats a later one.
+  var given = Map<Int, Figure>(), puzzles = List<Puzzle>()
   for place, entry in entries {
-    :figure(sketch) = entry
-    figure = given_figure(place, sketch)
+    if entry is :figure(sketch) { given[place] = given_figure(place, sketch) }
+  }
+
+  for place, entry in entries {
+    figure = match entry {
+      :figure(_) => given[place]
+      :alike(original, strokes) => {
+        taken = given.values() + puzzles.map(puzzle => puzzle.figure)
+        alike_figure(place, given[original], strokes, taken)
+      }
+    }
+
     if puzzles.find_where(puzzle => is_same_in_square(puzzle.figure, figure)) is some(earlier) {
       both = "{label(earlier)} and {label(place)}"
       fail Refusal { message: "{both} are the same figure once they're scaled, so change one" }
@@ -73,6 +97,19 @@ fn given_figure(place: Size, sketch: Sketch) -> Figure {
   }
 
   figure
+}
+
+fn alike_figure(place: Size, original: Figure, strokes: Strokes, taken: [Figure]) -> Figure {
+  needs = "needs {strokes.with_noun("stroke", "strokes")}"
+  if fewest_strokes(original.network) == strokes {
+    fail refusal_at(place, "its figure already {needs}, so ask for another number")
+  }
+
+  look_alike(original, 2 * strokes, taken) else fail refusal_at(
+    place,
+    "no new look-alike was found that {needs} and keeps the rules. Try a number nearer to its "
+      + "figure's {fewest_strokes(original.network)}, or leave more room in the figure",
+  )
 }
 
 fn refusal_at(place: Size, advice: Str) -> Refusal {

@@ -67,3 +67,26 @@ test "the same figure twice is refused with both places, and a file with none is
 test "a square and a diamond differ, since they're scaled to different sizes" {
   expect Lesson.read("figure\nregular 4 0,0 1,1\nfigure\nregular 4 0,0 0,1").puzzles.size == 2
 }
+
+test "a look-alike repeats no figure, even a later one" {
+  first = Lesson.read("figure\n{square}alike 2").puzzles[1].figure
+  drawn = first.curves.map(curve => {
+    ends = [curve.at(0.0), curve.at(1.0)].map(end => "{end.x.round_to(4)},{-end.y.round_to(4)}")
+    "line {ends.join(" ")}\n"
+  })
+
+  puzzles = Lesson.read("figure\n{square}alike 2\nfigure\n{drawn.join("")}").puzzles
+  expect is_same_in_square(puzzles[2].figure, first)
+  expect not is_same_in_square(puzzles[1].figure, first)
+}
+
+test "an alike is refused with its place if its figure needs that many strokes, or if there's none" {
+  expect outcome("{house_text}alike 2\nalike 1")
+    .starts_with("1c: its figure already needs 1 stroke,")
+  expect outcome_of("{square}alike 1").starts_with("1b: its figure already needs 1 stroke,")
+  expect outcome_of("{square}alike 4").starts_with("1b: no new look-alike was found")
+}
+
+test "a grid has look-alikes down to three strokes" {
+  expect outcome_of(grid(4, 4) + "alike 5\nalike 3").ends_with("1c  3 strokes, 6 odd junctions\n")
+}

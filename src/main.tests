@@ -73,6 +73,58 @@ expect stem("week.2/a.b.txt") == "a.b"
   and stem("week.2/start") == "start"
   and stem(".txt") == ".txt"
 
+test "a lesson may fill the sheet with figures and their look-alikes" with scenarios {
+  text = """
+    # The house
+    figure
+    polygon 0,0 6,0 6,6 0,6
+    line 0,0 6,6 3,9 0,6 6,0
+    alike 3
+    alike 2
+
+    # The envelope
+    figure
+    polygon 0,0 6,0 6,4 0,4
+    line 0,0 6,4
+    line 0,4 6,0
+    alike 1
+    alike 3
+
+    figure  # a star in a ring
+    circle 0,0 0,5
+    regular 3 0,0 0,5
+    regular 3 0,0 0,-5
+    figure  # a crossed square in a ring
+    circle 3,3 0,0
+    polygon 0,0 6,0 6,6 0,6
+    line 0,0 6,6
+    line 0,6 6,0
+    figure  # five rooms
+    polygon 0,0 6,0 6,4 0,4
+    line 0,2 6,2
+    line 3,2 3,4
+    line 2,0 2,2
+    line 4,0 4,2
+    """
+  stdout = """
+    Saved own-lesson-puzzles.svg
+    Saved own-lesson-key.svg
+    1a  1 stroke, 2 odd junctions
+    1b  3 strokes, 6 odd junctions
+    1c  2 strokes, 4 odd junctions
+    2a  2 strokes, 4 odd junctions
+    2b  1 stroke, 2 odd junctions
+    2c  3 strokes, 6 odd junctions
+    3a  1 stroke, 0 odd junctions
+    3b  2 strokes, 4 odd junctions
+    3c  4 strokes, 8 odd junctions
+
+    """
+  with_tool(() => {
+    expect run_figures("lesson.txt", text) == CommandResult { exit_code: 0, stdout }
+  })
+}
+
 test "her figures may be exactly at the limits, and need six strokes" with scenarios {
   text = """
     figure  # corners 6 mm apart

@@ -3,7 +3,9 @@ import cmath
 import math
 from fractions import Fraction
 
+from paint import Picture
 from reader import spread
+from row_rules import pieces_missing
 
 # The file rounds to 0.01 mm, and an arc that's given by rounded ends can be a little farther out.
 ROUNDING = 0.03
@@ -68,3 +70,12 @@ def check_ink(figure, shapes):
         for point in points_along(*shape)[::4]:
             assert any(abs(point - a) < 1 and distance_to(point, "side", a, b) < ROUNDING
                        for a, b in chords), "some of her ink is missing"
+
+
+def check_look_alike(figure, group, strokes, original, original_group):
+    assert len(figure.odd) == 2 * strokes, "it has the wrong number of odd junctions"
+    lengths = (pieces_missing(figure, Picture(original_group))
+               + pieces_missing(original, Picture(group)))
+    assert 1 <= len(lengths) <= 3, f"it differs by {len(lengths)} pieces"
+    reach = max(max(abs(point.real), abs(point.imag)) for line in figure.lines for point in line)
+    assert reach < 27 + ROUNDING, "it leaves its square"

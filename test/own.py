@@ -6,8 +6,9 @@ import pathlib
 import subprocess
 import xml.etree.ElementTree as xml
 
-from ink_rules import check_ink, places_in
+from ink_rules import check_ink, check_look_alike, places_in
 from pages import about, check_places
+from reader import groups
 
 HOUSE = "figure\npolygon 0,0 6,0 6,6 0,6\nline 0,0 6,6 3,9 0,6 6,0\n"
 
@@ -18,6 +19,38 @@ def grid(size):
 
 
 SHEETS = {
+    "lesson": """
+        # The house
+        figure
+        polygon 0,0 6,0 6,6 0,6
+        line 0,0 6,6 3,9 0,6 6,0
+        alike 3
+        alike 2
+
+        # The envelope
+        figure
+        polygon 0,0 6,0 6,4 0,4
+        line 0,0 6,4
+        line 0,4 6,0
+        alike 1
+        alike 3
+
+        figure  # a star in a ring
+        circle 0,0 0,5
+        regular 3 0,0 0,5
+        regular 3 0,0 0,-5
+        figure  # a crossed square in a ring
+        circle 3,3 0,0
+        polygon 0,0 6,0 6,6 0,6
+        line 0,0 6,6
+        line 0,6 6,0
+        figure  # five rooms
+        polygon 0,0 6,0 6,4 0,4
+        line 0,2 6,2
+        line 3,2 3,4
+        line 2,0 2,2
+        line 4,0 4,2
+        """,
     "start": """
         figure
         circle 0,0 1,0
@@ -56,6 +89,9 @@ SHEETS = {
         circle 2,0 0,0
         line 0,0 2,0
         """,
+    "plain": "figure\ncircle 0,0 1,0\nalike 2\nalike 3\nfigure\nregular 3 0,0 0,1\nalike 2\nalike 3\n"
+             + grid(4) + "alike 5\nalike 3\n",
+    "houses": HOUSE + "alike 2\n" * 4 + "alike 4\n" * 4,
     # The longest names that go beside the title, and some that don't. No file's can be much longer.
     **{name: HOUSE for name in ["a" * 25, "W" * 14, "a" * 26, "W" * 60, "m" * 230]},
 }
@@ -74,9 +110,13 @@ def check_sheet(name, text):
         pages = [xml.parse(f"{name}/own-{name}-{page}.svg").getroot() for page in ["puzzles", "key"]]
         places = places_in(text)
         figures = check_places(f"own {name}", len(places), pages, ran.stdout)
-        for number, (place, figure) in enumerate(zip(places, figures), 1):
-            with about(f"figure {number}"):
-                check_ink(figure, place)
+        for place, figure, group in zip(places, figures, groups(pages[0])):
+            with about(group.get("id")):
+                if isinstance(place, int):
+                    check_look_alike(figure, group, place, *original)
+                else:
+                    check_ink(figure, place)
+                    original = figure, group
 
         # The same file always gives the same pages.
         saved = {page: page.read_bytes() for page in pathlib.Path(name).iterdir()}
