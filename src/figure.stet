@@ -1,7 +1,7 @@
 // An arrangement that's fit to be a puzzle: it's in one piece, and it can't be misread.
 import ./arrangement { Arrangement, arrange }
 import ./geometry { Curve, Point, distance }
-import ./network { Network, is_one_piece }
+import ./network { Line, Network, is_one_piece }
 
 // The least distance between two junctions or corners.
 pub const min_point_gap = 6.0
@@ -80,15 +80,21 @@ pub fn Figure.has_speck(self) -> Bool { @curves.any(is_speck) }
 
 pub fn is_speck(curve: Curve) -> Bool { curve is :arc(arc) and not arc.radius >= min_radius }
 
-// Finds a line that comes too near a circle between the samples that `Figure.of` takes. It can only
-// be too near by a few hundredths of a millimeter, and old seeds have to keep such figures.
+// Finds lines that are too near between the samples that `Figure.of` takes, which old seeds have to
+// keep. That can be where a line is nearest to a circle, or midway between two forks.
 pub fn Figure.near_miss(self) -> Point? {
   for i, line in @network.lines {
+    curve = @curves[i]
     for j, other in @network.lines {
-      :arc(arc) = @curves[j] else continue
-      if other.ends_at(line.from) + other.ends_at(line.to) > 0 { continue }
-      nearest = @curves[i].at(@curves[i].nearest_place(arc.center))
-      if @curves[j].distance_to(nearest) < min_line_gap { return nearest }
+      if i == j { continue }
+      forks = shared_ends(line, other, @points)
+      spot = if forks.is_empty() and @curves[j] is :arc(arc) {
+        curve.at(curve.nearest_place(arc.center))
+      } else {
+        curve.at(0.5)
+      }
+
+      if is_too_near(spot, @curves[j], forks) { return spot }
     }
   }
 
@@ -123,14 +129,17 @@ fn crowded_lines(arranged: Arrangement) -> Point? {
     samples = arranged.curves[i].samples(1.0)
     for j, other in arranged.network.lines {
       if i == j { continue }
-      forks =
-        [line.from, line.to].filter(end => other.ends_at(end) > 0).map(end => arranged.points[end])
+      forks = shared_ends(line, other, arranged.points)
       near = samples.first_where(sample => is_too_near(sample, arranged.curves[j], forks))
       if near is some(spot) { return spot }
     }
   }
 
   none
+}
+
+fn shared_ends(line: Line, other: Line, points: [Point]) -> List<Point> {
+  [line.from, line.to].filter(end => other.ends_at(end) > 0).map(end => points[end])
 }
 
 fn is_too_near(sample: Point, other: Curve, forks: [Point]) -> Bool {

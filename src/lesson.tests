@@ -90,3 +90,8 @@ test "an alike is refused with its place if its figure needs that many strokes, 
 test "a grid has look-alikes down to three strokes" {
   expect outcome_of(grid(4, 4) + "alike 5\nalike 3").ends_with("1c  3 strokes, 6 odd junctions\n")
 }
+
+test "two arcs between the same junctions have to keep parting until their middles" {
+  circles = "circle 0,4 2,3\ncircle 0,8 5,7\ncircle 1,3 7,5\ncircle 8,3 6,2"
+  expect outcome_of(circles).starts_with("1a: two lines are too close near 0,")
+}
