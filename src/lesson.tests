@@ -1,3 +1,5 @@
+import decimal
+import random
 import ./samples { house_text }
 
 fn outcome(text: Str) -> Text {
@@ -94,4 +96,41 @@ test "a grid has look-alikes down to three strokes" {
 test "two arcs between the same junctions have to keep parting until their middles" {
   circles = "circle 0,4 2,3\ncircle 0,8 5,7\ncircle 1,3 7,5\ncircle 8,3 6,2"
   expect outcome_of(circles).starts_with("1a: two lines are too close near 0,")
+}
+
+test "so a lens that would leave the key no room for a dot or a last arrow is refused" {
+  circles = each(
+    "circle 4,0 3,2\ncircle 0,9 10,6\ncircle 9,10 12,12\ncircle 3,11 3,8",
+    "circle 0,0 4,9\ncircle 8,4 7,7\ncircle 3,1 6,0",
+  )
+
+  expect outcome_of(circles).starts_with("1a: two lines are too close")
+}
+
+// A coarse grid makes for many shared points and overlaps, and for some figures that are accepted.
+type Coordinate = Int where 0 <= it <= 4
+type Bars = List<[Coordinate; 4]> where it.size <= 3
+
+fn line_along(bar: [Coordinate; 4], from_percent: Int, to_percent: Int) -> Text {
+  [x, y, to_x, to_y] = bar
+  ends = [from_percent, to_percent].map(percent => {
+    parts = [100 * x + (to_x - x) * percent, 100 * y + (to_y - y) * percent]
+    parts.map(hundredths => decimal.text(hundredths, 2)).join(",")
+  })
+
+  "line {ends.join(" ")}\n"
+}
+
+test "splitting, ordering or repeating lines changes no answer or refusal" (bars: Bars, seed: u32) {
+  frame: List<[Coordinate; 4]> = [[0, 0, 4, 0], [4, 0, 4, 4], [4, 4, 0, 4], [0, 4, 0, 0]]
+  lines = frame + bars.filter(bar => bar[0] != bar[2] or bar[1] != bar[3])
+  var rng = random.new(seed), parts = List<Text>()
+  for line in lines {
+    cut = rng.between(1, 99)
+    parts += [line_along(line, cut, 0), line_along(line, rng.between(0, cut), 100)]
+  }
+
+  rng.shuffle(edit parts)
+  whole = lines.map(line => line_along(line, 0, 100))
+  expect outcome_of(parts.join("")) == outcome_of(whole.join(""))
 }
