@@ -3,7 +3,7 @@
 // look-alike has to keep the rules, so it can lose both sides of a roof.
 import ./congruence { is_same_in_square }
 import ./figure { Figure }
-import ./geometry { Curve, distance }
+import ./geometry { Curve, are_traceable, distance }
 import ./ink
 import ./pieces { Piece, Stock, cuts, runs_along }
 import ./variation { has_room_for_marks, min_odd_gap }
@@ -29,7 +29,7 @@ pub fn look_alike(base: Figure, odd_count: Int, taken: [Figure]) -> Figure? {
 }
 
 pub spec fn is_wanted(figure: Figure, odd_count: Int) -> Bool {
-  figure.odd_count() == odd_count and has_room_for_marks(figure) and not figure.has_speck()
+  figure.odd_count() == odd_count and has_room_for_marks(figure) and are_traceable(figure.curves)
 }
 
 // `odd` has the base's odd junctions, and `odd_count` is how many the look-alike should have.

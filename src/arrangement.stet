@@ -1,5 +1,5 @@
 // Overlaps curves, and cuts them into lines wherever they meet.
-import ./geometry { Curve, Point, crossings, is_same_point }
+import ./geometry { Curve, Point, are_traceable, crossings, is_same_point }
 import ./network { Line, Network }
 
 // `points` and `curves` give the shape of each of the network's points and lines. A point is a
@@ -9,6 +9,8 @@ pub data Arrangement { network: Network, points: List<Point>, curves: List<Curve
 
 // Where two shapes share a stretch, such as a wall, it becomes a single line.
 pub fn arrange(shapes: [Curve]) -> Arrangement {
+  claim if are_traceable(shapes) { are_traceable(result.curves) }
+
   points = meeting_points(shapes)
   var lines = List<Line>(), curves = List<Curve>()
   for shape in shapes {

@@ -1,6 +1,6 @@
 // An arrangement that's fit to be a puzzle: it's in one piece, and it can't be misread.
 import ./arrangement { Arrangement, arrange }
-import ./geometry { Curve, Point, distance }
+import ./geometry { Curve, Point, are_traceable, distance }
 import ./network { Line, Network, is_one_piece }
 
 // The least distance between two junctions or corners.
@@ -54,6 +54,8 @@ pub spec fn are_well_spaced(points: [Point]) -> Bool {
 // Loose ends and separate parts are looked for first, since they have points that aren't junctions
 // or corners, and so shouldn't be reported as crowded.
 pub fn Figure.of(shapes: [Curve]) -> Figure {
+  claim if succeeds and are_traceable(shapes) { are_traceable(result.curves) }
+
   arranged = arrange(shapes)
   if loose_end(arranged.network) is some(end) { fail Flaw.loose_end(arranged.points[end]) }
   if not arranged.network.is_connected() { fail Flaw.not_connected }

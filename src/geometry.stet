@@ -32,6 +32,14 @@ pub fn circle(center: Point, radius: F64) -> Curve {
 // A circle that has been cut at just one point is still whole, though its sweep may be rounded.
 pub fn Curve.is_circle(self) -> Bool { self is :arc(arc) and arc.sweep > tau - tolerance }
 
+// No circle or part of one has a radius under 2 mm. That's spelled out, so that this doesn't depend
+// on the code that it judges.
+pub spec fn are_traceable(curves: [Curve]) -> Bool {
+  every curve in curves {
+    if curve is :arc(arc) { arc.radius >= 2.0 }
+  }
+}
+
 pub fn Curve.length(self) -> F64 {
   match self {
     :segment(line) => distance(line.from, line.to)

@@ -1,6 +1,6 @@
 // Finds the lines that a reader sees, however they were split, ordered or repeated.
 import ./figure { Figure, Flaw, is_speck }
-import ./geometry { Arc, Curve, Point, Segment, distance, segment, tolerance }
+import ./geometry { Arc, Curve, Point, Segment, are_traceable, distance, segment, tolerance }
 import ./variation { crowded_marks, has_room_for_marks }
 
 // The parts of one line differ from it by far less than this.
@@ -8,7 +8,7 @@ const rounding = 1e-9
 
 // Returns the figure that the shapes' ink makes, or fails with a `Flaw` if that breaks any rule.
 pub fn figure_of(shapes: [Curve]) -> Figure {
-  claim if succeeds { has_room_for_marks(result) and not result.has_speck() }
+  claim if succeeds { has_room_for_marks(result) and are_traceable(result.curves) }
 
   lines = merged(shapes)
 

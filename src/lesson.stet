@@ -3,6 +3,7 @@ import ./alike { look_alike }
 import ./congruence { is_same_in_square }
 import ./cover { fewest_strokes }
 import ./figure { Figure, Flaw, max_lines_meeting, min_line_gap, min_point_gap, min_radius }
+import ./geometry { are_traceable }
 import ./handout { Handout, label }
 import ./ink
 import ./instructions { Entry, Strokes, max_strokes, read_entries }
@@ -13,7 +14,7 @@ import ./variation { has_room_for_marks, min_odd_gap }
 // A `Figure` keeps the other rules for a figure, and a `Puzzle` has the fewest strokes.
 pub type Lesson { pub readonly puzzles: List<Puzzle> }
   claim 1 <= @puzzles.size <= 9
-  claim every puzzle in @puzzles { is_fit_to_print(puzzle) }
+  claim every puzzle in @puzzles { is_fit_to_print(puzzle.figure) and puzzle.strokes.size <= 6 }
   // No figure is there twice.
   claim every place, puzzle in @puzzles {
     every earlier in 0..place {
@@ -21,13 +22,15 @@ pub type Lesson { pub readonly puzzles: List<Puzzle> }
     }
   }
 
-// The limits are spelled out, so that this doesn't depend on the code that it judges.
-spec fn is_fit_to_print(puzzle: Puzzle) -> Bool {
-  puzzle.strokes.size <= 6
-    and has_room_for_marks(puzzle.figure)
-    and every curve in puzzle.figure.curves {
-      if curve is :arc(arc) { arc.radius >= 2.0 }
-    }
+spec fn is_fit_to_print(figure: Figure) -> Bool {
+  figure.odd_count() / 2 <= 6 and has_room_for_marks(figure) and are_traceable(figure.curves)
+}
+
+// A look-alike needs the strokes that she asked for, and has two odd junctions for each.
+spec fn is_as_asked(puzzle: Puzzle, entry: Entry) -> Bool {
+  if entry is :alike(_, strokes) {
+    puzzle.strokes.size == strokes and puzzle.figure.odd_count() == 2 * strokes
+  }
 }
 
 // The message says where the fault is, and what to mend.
@@ -46,23 +49,26 @@ fn Lesson.make(entries: [Entry]) -> Lesson {
   require 1 <= entries.size <= 9
   claim if succeeds { result.puzzles.size == entries.size }
 
-  // A look-alike needs the strokes that she asked for, and has two odd junctions for each.
   claim if succeeds {
-    every place, entry in entries {
-      if entry is :alike(_, strokes) {
-        result.puzzles[place].strokes.size == strokes
-          and result.puzzles[place].figure.odd_count() == 2 * strokes
-      }
-    }
+    every place, puzzle in result.puzzles { is_as_asked(puzzle, entries[place]) }
   }
 
   // Her own figures come first, so that no look-alike repeats a later one.
   var given = Map<Int, Figure>(), puzzles = List<Puzzle>()
   for place, entry in entries {
+    invariant every _, figure in given { is_fit_to_print(figure) }
+
     if entry is :figure(sketch) { given[place] = given_figure(place, sketch) }
   }
 
   for place, entry in entries {
+    invariant puzzles.size == place
+    invariant every puzzle in puzzles {
+      is_fit_to_print(puzzle.figure) and puzzle.strokes.size <= 6
+    }
+
+    invariant every at, puzzle in puzzles { is_as_asked(puzzle, entries[at]) }
+
     figure = match entry {
       :figure(_) => given[place]
       :alike(original, strokes) => {
@@ -87,6 +93,8 @@ pub fn Lesson.handout(self, name: Str) -> Handout {
 }
 
 fn given_figure(place: Size, sketch: Sketch) -> Figure {
+  claim if succeeds { is_fit_to_print(result) }
+
   figure = ink.figure_of(sketch.curves) catch flaw { fail refusal_at(place, advice(flaw, sketch)) }
   strokes = figure.odd_count() / 2
   if strokes > max_strokes {
@@ -100,6 +108,10 @@ fn given_figure(place: Size, sketch: Sketch) -> Figure {
 }
 
 fn alike_figure(place: Size, original: Figure, strokes: Strokes, taken: [Figure]) -> Figure {
+  claim if succeeds {
+    is_fit_to_print(result) and result.odd_count() == 2 * strokes
+  }
+
   needs = "needs {strokes.with_noun("stroke", "strokes")}"
   if fewest_strokes(original.network) == strokes {
     fail refusal_at(place, "its figure already {needs}, so ask for another number")
