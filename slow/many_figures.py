@@ -59,10 +59,11 @@ def try_figure(seed):
     size, attempts = rng.choice([4, 6, 9, 12, 54]), rng.choice([20, 100, 600])
 
     def outcome(shapes, alikes=""):
-        ran, other = (run(name, written(each) + alikes) for each in [shapes, rewritten(rng, shapes)])
+        ran = run(name, written(shapes) + alikes)
+        other = run(name, written(rewritten(rng, shapes)) + alikes)
         assert ran.returncode in [0, 1], f"{name}: {ran.stderr}"
         if "at most 100" not in other.stderr:
-            assert (ran.returncode, ran.stdout) == (other.returncode, other.stdout), f"{name} differs"
+            assert (ran.returncode, ran.stdout) == (other.returncode, other.stdout), name
         return ran.returncode == 0
 
     while attempts > 0 or not shapes:

@@ -145,7 +145,8 @@ fn read_points(words: [Str]) -> List<Position> {
   var points = List<Position>()
   for word in words {
     point = read_point(word) else fail Mistake {
-      advice: "`{word}` isn't a point. Write x,y in decimals from -{max_coordinate} to {max_coordinate}",
+      advice: "`{word}` isn't a point. Write x,y in decimals "
+        + "from -{max_coordinate} to {max_coordinate}",
     }
 
     if points.last() == point {

@@ -82,7 +82,7 @@ test "a look-alike repeats no figure, even a later one" {
   expect not is_same_in_square(puzzles[1].figure, first)
 }
 
-test "an alike is refused with its place if its figure needs that many strokes, or if there's none" {
+test "an alike is refused if its figure needs that many strokes, or if none is found" {
   expect outcome("{house_text}alike 2\nalike 1")
     .starts_with("1c: its figure already needs 1 stroke,")
   expect outcome_of("{square}alike 1").starts_with("1b: its figure already needs 1 stroke,")
