@@ -74,6 +74,10 @@
   junctions for each stroke. It repeats no figure on the sheet, earlier or later.
 - A piece is a stretch with no corner, and an added one is straight. Pieces that cross nothing are
   preferred, and then fewer pieces.
+- An added piece ends at junctions, corners or twelfths of the figure's own lines. Look-alikes are
+  chosen in the order of their places, and one isn't changed to make way for a later one.
+- Two lines that join the same two points have to keep parting until their middles, or until they're
+  4 mm apart. That's measured exactly, so it's up to 0.2 mm stricter than for a seed's figures.
 - A refused sheet saves nothing, and doesn't make its folder.
 - The sheet's name is the file's, without its folder and its last extension. A name that's too long
   to go beside the title goes above it, and is made smaller if it has to be.

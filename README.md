@@ -5,7 +5,8 @@ Makes tracing puzzles that lead children to discover why some figures can't be d
 A sheet has three rows of three figures, made of overlapping circles, polygons and straight lines.
 The figures in a row differ by only a few short pieces, yet each needs a different number of
 strokes. The key rings the junctions where an odd number of lines meet, shows each stroke in its own
-color with rounded turns and arrows, and explains the rule.
+color with rounded turns and arrows, and explains the rule. You can also make a sheet from your own
+figures.
 
 ## Running it
 
@@ -25,7 +26,65 @@ No figure has a circle too small to trace, and no sheet has the same figure twic
 could have either fault, and such a row is now replaced. So a rare row on an older printout may
 differ from its key, but its answers still hold.
 
-It exits with 1 if it can't save or print, and with 2 if the command line is wrong.
+It exits with 1 if it refuses your figures or can't save or print, and with 2 if the command line is
+wrong.
+
+## Your own figures
+
+Put this in `week2/start.txt`:
+
+    # The house, and two like it
+    figure
+    polygon 0,0 6,0 6,6 0,6
+    line 0,0 6,6 3,9 0,6 6,0
+    alike 2
+    alike 3
+
+    figure  # a star in a ring
+    circle 0,0 0,5
+    regular 3 0,0 0,5
+    regular 3 0,0 0,-5
+
+Then `tmp/main sheets --figures week2/start.txt` saves `sheets/own-start-puzzles.svg` and
+`sheets/own-start-key.svg`, and prints the answers. The same file always gives the same pages.
+`--figures` can't be given with `--level` or `--seed`.
+
+The file has one instruction per line. Blank lines and anything after `#` are ignored.
+
+| Instruction | What it does |
+|-|-|
+| `figure` | Begins a figure. Its shapes follow: 1 to 100 circles and straight sides in all. |
+| `line` | Joins two or more points in order. |
+| `polygon` | Joins three or more points and closes, whether or not you repeat the first. |
+| `circle` | Has its center, then a point on it. |
+| `regular N` | Has a center, then one corner, for 3 to 12 sides. |
+| `alike N` | Adds a look-alike of the last `figure` that needs N strokes, from 1 to 6. No shapes follow. |
+
+A point is `x,y` with no space, in decimals from -1000 to 1000, and y is upward. Two points in
+succession must differ. Each `figure` or `alike` takes the next place, from 1a to 3c, so there are
+one to nine of them.
+
+Each figure is centered, and scaled until its longer dimension is 54 mm. Only its ink counts, so you
+may split, order or repeat its lines as you like. Nothing is nudged, so lines that should meet have
+to meet exactly. At that size:
+
+- It's all in one piece, has no loose end, and needs at most six strokes.
+- Junctions and corners are at least 6 mm apart, which is a ninth of the longer dimension. Odd
+  junctions are at least 9 mm apart, which is a sixth.
+- At most six lines meet at a junction.
+- Lines stay 4 mm apart, unless they leave the same point. Then they part at about 26 degrees or
+  more until they're 4 mm apart, so a circle can't just graze a line.
+- A circle's radius is at least 2 mm.
+- It isn't the same as another figure on the sheet, even turned or mirrored.
+
+A look-alike keeps those rules, and differs from its figure by at most three pieces. Each piece adds
+or removes at most two odd junctions, so N has to be within three of half the figure's odd
+junctions. It can't be what the figure already needs. A crowded figure may have no look-alike, and
+can take ten seconds or so to search.
+
+If anything is wrong, no page is saved, and a message gives the line or the place, and what to mend:
+
+    strokes: 1b: there's a loose end at 20,53. A line has to end on another
 
 ## How sure it is
 
@@ -38,26 +97,30 @@ they show that the search ever finds a sheet, only what's true of one that it fi
   answer has. That's half as many strokes as it has odd junctions, or one if it has none. That it
   doesn't help to lift the pencil partway along a line is only tested.
 - The list of odd junctions has all the points where an odd number of lines meet, and no others.
-- The designs have more lines from row to row, and each level keeps to its lines and strokes above.
-  Those are the lines in the program's list. A reader may count fewer, and then neither rule about
-  lines need hold. That a row's figures are made from its design is only tested.
+- By level and seed, the designs have more lines from row to row, and each level keeps to its lines
+  and strokes above. Those are the lines in the program's list. A reader may count fewer, and then
+  neither rule about lines need hold. That a row's figures are made from its design is only tested.
 - The second row's design has at least four odd junctions. That it's one of the row's figures is
   only tested.
-- A one-stroke figure has no odd junctions in the first row, and two in the other rows.
+- On those sheets, a one-stroke figure has no odd junctions in the first row, and two in the others.
 - Replacing a faulty row changes no answer or its place, and leaves every sound row as it was first
   drawn. That rows are first drawn as they always were is only tested.
+- A sheet of your own has a figure for each `figure` and `alike` that was read, and none needs more
+  than six strokes. A look-alike needs the strokes that you asked for, and has two odd junctions for
+  each. Reading the file is only tested.
 
 **Checked on every figure, by checks that are proved**
 - The answer goes over every line exactly once and never jumps. A wrong one would stop the program.
 - The figure is connected and has no loose end, and at most six lines meet at a junction. Junctions
   and corners are at least 6 mm apart, and odd junctions 9 mm. A figure that fails is dropped for
-  another.
-- No circle or part of one has a radius under 2 mm. A row that fails is replaced.
+  another, or refused if it's yours.
+- No circle or part of one has a radius under 2 mm. A row that fails is replaced, and a figure of
+  yours is refused.
 
 **Checked at run time**
-- Each row has a one-stroke figure, and three different stroke counts.
-- No figure is in two rows. It's proved that every sheet passes this comparison, but the comparison
-  itself is only tested.
+- By level and seed, each row has a one-stroke figure, and three different stroke counts.
+- No figure is in two rows, or twice on a sheet of your own. It's proved that every sheet passes
+  this comparison, but the comparison itself is only tested.
 
 **Only tested**
 - Finding the junctions of overlapping shapes, and that a design is symmetrical and has a circle and
@@ -75,6 +138,12 @@ they show that the search ever finds a sheet, only what's true of one that it fi
 - That an old seed still gives its old figures and answers. test/seeds.py tries 16 recorded sheets,
   and test/mended.py seven row by row, of which five have a replaced row. The key's routes and
   looks aren't recorded, so a key that's made again may be drawn differently.
+- That your figures are printed with exactly your ink, and that a look-alike stays in its square and
+  differs by at most three pieces. test/own.py checks that from the saved pages, along with the
+  rules above that aren't about rows.
+- That splitting, ordering or repeating lines changes nothing, and that a figure exactly at a limit
+  is accepted.
 
-slow/many_seeds.sh runs test/pages.py and test/seeds.py on about 150 sheets each. slow/printing.py
-prints a sheet from Chromium and measures it. No other browser has been tried.
+slow/many_seeds.sh runs test/pages.py and test/seeds.py on about 150 sheets each, and
+slow/many_figures.py runs test/own.py's checks on 100 made-up figures. slow/printing.py prints a
+sheet from Chromium and measures it. No other browser has been tried.

@@ -18,7 +18,15 @@ def grid(size):
         f"line {i},0 {i},{size}\nline 0,{i} {size},{i}\n" for i in range(size + 1))
 
 
+README = (pathlib.Path(__file__).parent.parent / "README.md").read_text()
+
+# It has 100 sides, of which 20 are different, and nearly all its junctions are 6 mm apart.
+DENSE = "figure\n" + 5 * "".join(
+    f"polygon {4 - i},{i} {5 + i},{i} {5 + i},{9 - i} {4 - i},{9 - i}\n" for i in range(5))
+
 SHEETS = {
+    "readme": README.split("Put this in `week2/start.txt`:")[1].split("Then `")[0],
+    "dense": DENSE + "alike 2\nalike 3\n",
     "lesson": """
         # The house
         figure
@@ -89,7 +97,8 @@ SHEETS = {
         circle 2,0 0,0
         line 0,0 2,0
         """,
-    "plain": "figure\ncircle 0,0 1,0\nalike 2\nalike 3\nfigure\nregular 3 0,0 0,1\nalike 2\nalike 3\n"
+    "plain": "figure\ncircle 0,0 1,0\nalike 2\nalike 3\n"
+             + "figure\nregular 3 0,0 0,1\nalike 2\nalike 3\n"
              + grid(4) + "alike 5\nalike 3\n",
     "houses": HOUSE + "alike 2\n" * 4 + "alike 4\n" * 4,
     # The longest names that go beside the title, and some that don't. No file's can be much longer.
@@ -107,7 +116,8 @@ def check_sheet(name, text):
     ran = run(name, text)
     with about(name):
         assert ran.returncode == 0, ran.stderr
-        pages = [xml.parse(f"{name}/own-{name}-{page}.svg").getroot() for page in ["puzzles", "key"]]
+        pages = [xml.parse(f"{name}/own-{name}-{page}.svg").getroot()
+                 for page in ["puzzles", "key"]]
         places = places_in(text)
         figures = check_places(f"own {name}", len(places), pages, ran.stdout)
         for place, figure, group in zip(places, figures, groups(pages[0])):
@@ -130,3 +140,8 @@ if __name__ == "__main__":
 
     refused = run("twice", HOUSE * 2)
     assert (refused.returncode, refused.stdout) == (1, "") and not os.path.exists("twice")
+
+    # No figure has more junctions than 100 circles that all cross each other.
+    circles = "".join(f"circle {i},{i * i % 101} {i + 200},{i * i % 101}\n" for i in range(100))
+    refused = run("circles", "figure\n" + circles)
+    assert refused.returncode == 1 and "1a: the junctions or corners at" in refused.stderr
