@@ -1,5 +1,11 @@
 # Notes
 
+## Open question
+
+What should `--fill` do if a place would be filled with a figure that's already on my sheet? Rule 9
+forbids the repeat, and rules 13 and 14 forbid changing either figure. So for now the sheet is
+refused, and I choose another seed or change my figure.
+
 ## Rules that must always hold
 
 1. The key goes over every line exactly once, and no stroke jumps.
@@ -21,6 +27,9 @@
 11. Within the limits, how I split, order or repeat a figure's lines never changes its answer, or
     whether it's accepted.
 12. No sheet of my own has a figure that breaks a rule, or a key with more strokes than it needs.
+13. On a saved sheet, `--fill` hasn't changed or moved any figure of mine, or any look-alike.
+14. Each filled place has the figure and the answer that it has on that level and seed's own sheet.
+15. The same file, level and seed always give the same pages.
 
 ## Other rules
 
@@ -40,7 +49,7 @@
   is within 10 mm of the paper's edge.
 - A browser prints each page at its true size, on one sheet of A4.
 - Running again with the same level and seed, or a file of the same name, replaces that sheet's two
-  files.
+  files. A filled sheet is replaced if all three are the same.
 
 ## Other rules for sheets by level and seed
 
@@ -81,3 +90,14 @@
 - A refused sheet saves nothing, and doesn't make its folder.
 - The sheet's name is the file's, without its folder and its last extension. A name that's too long
   to go beside the title goes above it, and is made smaller if it has to be.
+
+## Other rules for `--fill`
+
+- A filled sheet is one of my own, so the rules for rows don't apply to it. In a row that I've
+  begun, the figures needn't look alike, and two may need the same number of strokes.
+- A filled place keeps the rules for a seed's figures, and not the stricter gap for mine.
+- If a filled place would repeat a figure or a look-alike, the refusal names both places, the level
+  and the seed. The seed's figures for the places that I've used aren't printed, so they don't count.
+- If I give no seed, one that would repeat a figure is passed over for another new one.
+- `start.txt` filled from easy 7 has the same file names as `start-easy-7.txt` without `--fill`, so
+  in one folder each replaces the other.
