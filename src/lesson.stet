@@ -89,7 +89,7 @@ fn Lesson.make(entries: [Entry]) -> Lesson {
 }
 
 pub fn Lesson.handout(self, name: Str) -> Handout {
-  Handout { series: "own", name, puzzles: @puzzles }
+  Handout { name: ["own", name], puzzles: @puzzles }
 }
 
 fn given_figure(place: Size, sketch: Sketch) -> Figure {

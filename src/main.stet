@@ -28,7 +28,7 @@ const random_seeds = 1_000_000
 
 // The files are named for their sheet, so one sheet never replaces a page of another.
 fn save_page(folder: cli.File, handout: Handout, page: Str, contents: Str) {
-  name = "{handout.series}-{handout.name}-{page}.svg"
+  name = "{handout.name.join("-")}-{page}.svg"
   io.save("{folder.path()}/{name}", contents)
   io.write_stdout("Saved {name}\n")
 }

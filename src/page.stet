@@ -22,7 +22,7 @@ pub fn lay_out(
 ) -> Text {
   var content: List<Html> = [
     svg.text(wording.title, vec2(margin, 20.0), Font { size: 7.5, weight: "bold" }),
-    sheet_name("{handout.series} {handout.name}"),
+    sheet_name(handout.name.join(" ")),
   ]
 
   content += paragraph(wording.introduction, 28.5, 5.2)

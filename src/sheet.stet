@@ -215,5 +215,5 @@ fn in_order_of(draft: Row, row: Row) -> Row {
 }
 
 pub fn Sheet.handout(self) -> Handout {
-  Handout { series: @level.name, name: "{@seed}", puzzles: @rows.flat_map(row => row.puzzles) }
+  Handout { name: [@level.name, "{@seed}"], puzzles: @rows.flat_map(row => row.puzzles) }
 }
