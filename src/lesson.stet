@@ -8,6 +8,7 @@ import ./handout { Handout, label }
 import ./ink
 import ./instructions { Entry, Strokes, max_strokes, read_entries }
 import ./puzzle { Puzzle }
+import ./sheet { Sheet }
 import ./sketch { Sketch }
 import ./variation { has_room_for_marks, min_odd_gap }
 
@@ -77,7 +78,7 @@ fn Lesson.make(entries: [Entry]) -> Lesson {
       }
     }
 
-    if puzzles.find_where(puzzle => is_same_in_square(puzzle.figure, figure)) is some(earlier) {
+    if place_of(figure, puzzles) is some(earlier) {
       both = "{label(earlier)} and {label(place)}"
       fail Refusal { message: "{both} are the same figure once they're scaled, so change one" }
     }
@@ -88,8 +89,29 @@ fn Lesson.make(entries: [Entry]) -> Lesson {
   Lesson { puzzles }
 }
 
-pub fn Lesson.handout(self, name: Str) -> Handout {
-  Handout { name: ["own", name], puzzles: @puzzles }
+// Each place that's left gets the puzzle that the sheet has there. If that would repeat a figure,
+// neither of the two may change, so it's refused.
+pub fn Lesson.filled_from(self, sheet: Sheet) -> Lesson {
+  puzzles = @puzzles + sheet.puzzles()[@puzzles.size..]
+  for place, puzzle in puzzles {
+    if place_of(puzzle.figure, puzzles[..place]) is some(earlier) {
+      fail Refusal {
+        message: "{label(earlier)} and {label(place)} would be the same figure, since "
+          + "{label(place)} is filled from {sheet.name().join(" ")}. "
+          + "Choose another seed, or change your figure",
+      }
+    }
+  }
+
+  Lesson { puzzles }
+}
+
+pub fn Lesson.handout(self, name: [Text]) -> Handout {
+  Handout { name: ["own"] + name, puzzles: @puzzles }
+}
+
+fn place_of(figure: Figure, puzzles: [Puzzle]) -> Size? {
+  puzzles.find_where(puzzle => is_same_in_square(puzzle.figure, figure))
 }
 
 fn given_figure(place: Size, sketch: Sketch) -> Figure {

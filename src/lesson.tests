@@ -1,10 +1,10 @@
 import decimal
 import random
-import ./samples { house_text }
+import ./samples { house_text, ringed_triangles_text }
 
 fn outcome(text: Str) -> Text {
   lesson = Lesson.read(text) catch refusal { return refusal.message }
-  lesson.handout("test").answers()
+  lesson.handout(["test"]).answers()
 }
 
 fn outcome_of(shapes: Str) -> Text { outcome("figure\n{shapes}") }
@@ -133,4 +133,29 @@ test "splitting, ordering or repeating lines changes no answer or refusal" (bars
   rng.shuffle(edit parts)
   whole = lines.map(line => line_along(line, 0, 100))
   expect outcome_of(parts.join("")) == outcome_of(whole.join(""))
+}
+
+test "filling keeps her puzzles, and takes each place that's left from the same one of the sheet" {
+  set_time_limit(120s)
+  sheet = Sheet.make(:easy, 7)
+  for count in 1..=9 {
+    rectangles = List.filled_by(count, i => "figure\npolygon 0,0 10,0 10,{10 - i} 0,{10 - i}\n")
+    lesson = Lesson.read(rectangles.join(""))
+    filled = lesson.filled_from(sheet).puzzles
+    expect filled[..count] == lesson.puzzles
+    expect filled[count..] == sheet.handout().puzzles[count..]
+  }
+}
+
+test "filling is refused if it would repeat her figure, unless she has taken the repeat's place" {
+  set_time_limit(120s)
+  sheet = Sheet.make(:easy, 7)
+  expect Lesson.read(ringed_triangles_text).filled_from(sheet) fails Refusal {
+    message: "1a and 1b would be the same figure, since 1b is filled from easy 7. "
+      + "Choose another seed, or change your figure",
+  }
+
+  for text in [ringed_triangles_text + house_text, house_text + ringed_triangles_text] {
+    expect Lesson.read(text).filled_from(sheet).puzzles.size == 9
+  }
 }

@@ -44,7 +44,7 @@ fn stem(path: Str) -> Str {
 fn own_handout(file: cli.File) -> Handout {
   // A comment needn't be UTF-8. Anywhere else, a stray byte makes a bad instruction.
   text = io.read(file.path()).utf8_lossy()
-  Lesson.read(text).handout(stem(file.text()))
+  Lesson.read(text).handout([stem(file.text())])
 }
 
 fn run(options: Options) {

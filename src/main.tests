@@ -61,7 +61,7 @@ test "saves her own figures under their file's name, and prints their answers" w
     1c  1 stroke, 2 odd junctions
 
     """
-  handout = Lesson.read(text).handout("start")
+  handout = Lesson.read(text).handout(["start"])
   with_tool(() => {
     expect run_figures("week2/start.txt", text) == CommandResult { exit_code: 0, stdout }
     expect read_file("sheets/own-start-puzzles.svg") == worksheet.draw(handout)

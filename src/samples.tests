@@ -52,3 +52,6 @@ pub fn house_shapes() -> List<Curve> {
 
 // The house, as a teacher would write it.
 pub const house_text = "figure\npolygon 0,0 6,0 6,6 0,6\nline 0,0 6,6 3,9 0,6 6,0\n"
+
+// This is 1b of easy 7, on its side. A fifth of the easy sheets have it in their first row.
+pub const ringed_triangles_text = "figure\ncircle 0,0 2,0\nregular 3 0,0 2,0\nregular 3 0,0 -1,0\n"

@@ -214,6 +214,9 @@ fn in_order_of(draft: Row, row: Row) -> Row {
   Row { design: row.design, puzzles }
 }
 
-pub fn Sheet.handout(self) -> Handout {
-  Handout { name: [@level.name, "{@seed}"], puzzles: @rows.flat_map(row => row.puzzles) }
-}
+pub fn Sheet.name(self) -> List<Text> { [@level.name, "{@seed}"] }
+
+// These are in the order of their places.
+pub fn Sheet.puzzles(self) -> List<Puzzle> { @rows.flat_map(row => row.puzzles) }
+
+pub fn Sheet.handout(self) -> Handout { Handout { name: @name(), puzzles: @puzzles() } }
