@@ -1,5 +1,5 @@
 // strokes FOLDER [--level LEVEL] [--seed N]
-// strokes FOLDER --figures FILE
+// strokes FOLDER --figures FILE [--fill [--level LEVEL] [--seed N]]
 import cli
 import io
 import system
@@ -15,12 +15,18 @@ data Options {
   level: Level?,       // how many lines the figures have, which is medium if you leave it out
   seed: u64?,          // make this sheet again, and not a random one
   figures: cli.File?,  // make the sheet from your own figures, which this file describes
+  fill: Bool,          // with --figures, fill the other places from the level and seed's sheet
 }
-  where figures is none or (level is none and seed is none),
-    "--figures can't be given with --level or --seed"
+  where figures is none or fill or (level is none and seed is none),
+    "--figures can't be given with --level or --seed, unless you add --fill",
+    figures is not none or not fill, "--fill needs --figures"
 
 Options is cli.Cli {
-  folder as "FOLDER", level as "--level LEVEL", seed as "--seed N", figures as "--figures FILE"
+  folder as "FOLDER",
+  level as "--level LEVEL",
+  seed as "--seed N",
+  figures as "--figures FILE",
+  fill as "--fill"
 }
 
 // A random seed is kept short, since a teacher may copy it from a printed page.
@@ -41,21 +47,37 @@ fn stem(path: Str) -> Str {
   if start.is_empty() { name } else { start }
 }
 
-fn own_handout(file: cli.File) -> Handout {
+fn chosen_sheet(level: Level?, seed: u64?) -> Sheet {
+  Sheet.make(level else :medium, seed else u64(Random.below(random_seeds)))
+}
+
+fn own_handout(file: cli.File, options: Options) -> Handout {
   // A comment needn't be UTF-8. Anywhere else, a stray byte makes a bad instruction.
   text = io.read(file.path()).utf8_lossy()
-  Lesson.read(text).handout([stem(file.text())])
+  lesson = Lesson.read(text)
+  name = stem(file.text())
+  if not options.fill { return lesson.handout([name]) }
+  filled_handout(lesson, name, options.level, options.seed)
+}
+
+fn filled_handout(lesson: Lesson, name: Str, level: Level?, seed: u64?) -> Handout {
+  loop {
+    sheet = chosen_sheet(level, seed)
+    filled = lesson.filled_from(sheet) catch refusal {
+      // If she didn't choose the seed, she has nothing to mend, and another will do.
+      if seed is none { continue }
+      fail refusal
+    }
+
+    return filled.handout([name] + sheet.name())
+  }
 }
 
 fn run(options: Options) {
   // This comes first, so that a refusal leaves nothing behind.
-  own = if options.figures is some(file) { own_handout(file) } else { none }
+  own = if options.figures is some(file) { own_handout(file, options) } else { none }
   io.make_folders(options.folder.path())
-  handout = own else {
-    seed = options.seed else u64(Random.below(random_seeds))
-    Sheet.make(options.level else :medium, seed).handout()
-  }
-
+  handout = own else chosen_sheet(options.level, options.seed).handout()
   save_page(options.folder, handout, "puzzles", worksheet.draw(handout))
   save_page(options.folder, handout, "key", key.draw(handout))
   io.write_stdout(handout.answers())

@@ -1,6 +1,6 @@
 // These tests run the real main on a simulated machine.
 import server/scenarios { CommandResult, read_file, run_command, write_file }
-import ./samples { house_text }
+import ./samples { house_text, ringed_triangles_text }
 
 fn with_tool(scene: fn()) {
   scenarios.run(main, autostart: false, files: [("taken", "")], scene)
@@ -19,7 +19,15 @@ test "saves the sheet that the level and the seed name, and prints its answers" 
 }
 
 test "a wrong command line exits with 2" with scenarios {
-  arguments = each("", "out --level tiny", "out --seed -1", "out --seed 18446744073709551616")
+  arguments = each(
+    "",
+    "out --level tiny",
+    "out --seed -1",
+    "out --seed 18446744073709551616",
+    "sheets --fill",
+    "sheets --fill --level easy --seed 7",
+  )
+
   with_tool(() => {
     ran = run_command(arguments)
     expect ran.exit_code == 2 and ran.stdout == ""
@@ -184,10 +192,139 @@ test "a file that can't be read is refused, but a comment may hold any bytes" wi
 }
 
 test "--figures with a level or a seed is a wrong command line" with scenarios {
-  option = each("--level medium", "--seed 0")
+  option = each("--level medium", "--seed 0", "--seed 7")
   with_tool(() => {
     write_file("house.txt", house_text)
     ran = run_command("sheets --figures house.txt {option}")
     expect ran.exit_code == 2 and ran.stdout == ""
   })
+}
+
+const envelope_text = "figure\npolygon 0,0 6,0 6,4 0,4\nline 0,0 6,4\nline 0,4 6,0\n"
+
+const rooms_text =
+  "figure\npolygon 0,0 6,0 6,4 0,4\nline 0,2 6,2\nline 3,2 3,4\nline 2,0 2,2\nline 4,0 4,2\n"
+
+test "--fill fills the rest of her sheet, and names it for her file, the level and the seed"
+    with scenarios {
+  set_time_limit(120s)
+  stdout = """
+    Saved own-start-easy-7-puzzles.svg
+    Saved own-start-easy-7-key.svg
+    1a  1 stroke, 2 odd junctions
+    1b  2 strokes, 4 odd junctions
+    1c  3 strokes, 6 odd junctions
+    2a  2 strokes, 4 odd junctions
+    2b  3 strokes, 6 odd junctions
+    2c  1 stroke, 2 odd junctions
+    3a  3 strokes, 6 odd junctions
+    3b  2 strokes, 4 odd junctions
+    3c  1 stroke, 2 odd junctions
+
+    """
+  with_tool(() => {
+    write_file("week2/start.txt", house_text + "alike 2\nalike 3\n")
+    expect run_command("sheets --figures week2/start.txt --fill --level easy --seed 7")
+      == CommandResult { exit_code: 0, stdout }
+    for page in ["puzzles", "key"] {
+      saved = read_file("sheets/own-start-easy-7-{page}.svg")
+      expect saved is some(svg) and svg.contains(">own start easy 7<")
+    }
+  })
+}
+
+test "--fill goes on in a row that she has begun, and its level is medium" with scenarios {
+  set_time_limit(120s)
+  stdout = """
+    Saved own-four-medium-2-puzzles.svg
+    Saved own-four-medium-2-key.svg
+    1a  1 stroke, 2 odd junctions
+    1b  3 strokes, 6 odd junctions
+    1c  2 strokes, 4 odd junctions
+    2a  4 strokes, 8 odd junctions
+    2b  1 stroke, 2 odd junctions
+    2c  2 strokes, 4 odd junctions
+    3a  4 strokes, 8 odd junctions
+    3b  3 strokes, 6 odd junctions
+    3c  1 stroke, 2 odd junctions
+
+    """
+  with_tool(() => {
+    write_file("four.txt", "{house_text}alike 3\nalike 2\n{rooms_text}")
+    expect run_command("sheets --figures four.txt --fill --seed 2")
+      == CommandResult { exit_code: 0, stdout }
+  })
+}
+
+test "--fill may come first, and fill eight places" with scenarios {
+  set_time_limit(120s)
+  stdout = """
+    Saved own-rooms-hard-7-puzzles.svg
+    Saved own-rooms-hard-7-key.svg
+    1a  4 strokes, 8 odd junctions
+    1b  3 strokes, 6 odd junctions
+    1c  1 stroke, 0 odd junctions
+    2a  1 stroke, 2 odd junctions
+    2b  2 strokes, 4 odd junctions
+    2c  3 strokes, 6 odd junctions
+    3a  3 strokes, 6 odd junctions
+    3b  4 strokes, 8 odd junctions
+    3c  1 stroke, 2 odd junctions
+
+    """
+  with_tool(() => {
+    write_file("rooms.txt", rooms_text)
+    expect run_command("sheets --fill --seed 7 --level hard --figures rooms.txt")
+      == CommandResult { exit_code: 0, stdout }
+  })
+}
+
+test "--fill adds nothing to nine places, but still names the level and the seed" with scenarios {
+  set_time_limit(120s)
+  text = "{house_text}alike 3\nalike 2\n{envelope_text}alike 1\nalike 3\n"
+    + "{rooms_text}alike 3\nalike 5\n"
+  stdout = """
+    Saved own-full-medium-0-puzzles.svg
+    Saved own-full-medium-0-key.svg
+    1a  1 stroke, 2 odd junctions
+    1b  3 strokes, 6 odd junctions
+    1c  2 strokes, 4 odd junctions
+    2a  2 strokes, 4 odd junctions
+    2b  1 stroke, 2 odd junctions
+    2c  3 strokes, 6 odd junctions
+    3a  4 strokes, 8 odd junctions
+    3b  3 strokes, 6 odd junctions
+    3c  5 strokes, 10 odd junctions
+
+    """
+  with_tool(() => {
+    write_file("full.txt", text)
+    expect run_command("sheets --figures full.txt --fill --level medium --seed 0")
+      == CommandResult { exit_code: 0, stdout }
+  })
+}
+
+test "with --fill, a bad figure, an empty file and a repeat are refused" with scenarios {
+  set_time_limit(120s)
+  (text, message) = each(
+    ("{house_text}figure\npolygon 0,0 6,0 6,4 0,4\nline 6,4 9,6\n", "1b: there's a loose end"),
+    ("# Nothing yet\n", "there's no `figure`"),
+    (ringed_triangles_text, "1a and 1b would be the same figure"),
+  )
+
+  with_tool(() => {
+    write_file("bad.txt", text)
+    ran = run_command("sheets --figures bad.txt --fill --level easy --seed 7")
+    expect ran.exit_code == 1 and ran.stdout == "" and ran.stderr.starts_with("strokes: {message}")
+    expect read_file("sheets/own-bad-easy-7-puzzles.svg") is none
+    expect read_file("sheets/own-bad-easy-7-key.svg") is none
+  })
+}
+
+test "a new seed that would repeat her figure is passed over for another" {
+  set_time_limit(120s)
+  Random.below.answer_next(7)
+  Random.below.answer_next(5)
+  handout = filled_handout(Lesson.read(ringed_triangles_text), "ring", :easy, none)
+  expect handout.name == ["own", "ring", "easy", "5"]
 }
