@@ -106,9 +106,9 @@ SHEETS = {
 }
 
 
-def run(name, text):
+def run(name, text, *options):
     pathlib.Path(f"{name}.txt").write_text(text)
-    command = [os.environ["PROGRAM"], name, "--figures", f"{name}.txt"]
+    command = [os.environ["PROGRAM"], name, "--figures", f"{name}.txt", *options]
     return subprocess.run(command, capture_output=True, text=True)
 
 
