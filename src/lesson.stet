@@ -89,9 +89,32 @@ fn Lesson.make(entries: [Entry]) -> Lesson {
   Lesson { puzzles }
 }
 
+// What a filled sheet has to have in a place.
+spec fn due_at(place: Int, lesson: Lesson, sheet: Sheet) -> Puzzle {
+  if place < lesson.puzzles.size {
+    lesson.puzzles[place]
+  } else {
+    sheet.rows[place / 3].puzzles[place % 3]
+  }
+}
+
 // Each place that's left gets the puzzle that the sheet has there. If that would repeat a figure,
 // neither of the two may change, so it's refused.
 pub fn Lesson.filled_from(self, sheet: Sheet) -> Lesson {
+  claim if succeeds { result.puzzles.size == 9 }
+  claim if succeeds {
+    every place, puzzle in result.puzzles { identical(puzzle, due_at(place, self, sheet)) }
+  }
+
+  // It's only refused for a repeat in a place that she has left.
+  claim if fails {
+    any place in @puzzles.size..9 {
+      any earlier in 0..place {
+        is_same_in_square(due_at(earlier, self, sheet).figure, due_at(place, self, sheet).figure)
+      }
+    }
+  }
+
   puzzles = @puzzles + sheet.puzzles()[@puzzles.size..]
   for place, puzzle in puzzles {
     if place_of(puzzle.figure, puzzles[..place]) is some(earlier) {

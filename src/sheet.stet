@@ -216,7 +216,11 @@ fn in_order_of(draft: Row, row: Row) -> Row {
 
 pub fn Sheet.name(self) -> List<Text> { [@level.name, "{@seed}"] }
 
-// These are in the order of their places.
-pub fn Sheet.puzzles(self) -> List<Puzzle> { @rows.flat_map(row => row.puzzles) }
+pub fn Sheet.puzzles(self) -> List<Puzzle> {
+  claim result.size == 9
+  claim every place, puzzle in result { identical(puzzle, @rows[place / 3].puzzles[place % 3]) }
+
+  @rows[0].puzzles + @rows[1].puzzles + @rows[2].puzzles
+}
 
 pub fn Sheet.handout(self) -> Handout { Handout { name: @name(), puzzles: @puzzles() } }
