@@ -97,7 +97,7 @@ refused, and I choose another seed or change my figure.
   begun, the figures needn't look alike, and two may need the same number of strokes.
 - A filled place keeps the rules for a seed's figures, and not the stricter gap for mine.
 - If a filled place would repeat a figure or a look-alike, the refusal names both places, the level
-  and the seed. The seed's figures for the places that I've used aren't printed, so they don't count.
+  and the seed. The seed's figures in the places that I've used aren't printed, and don't count.
 - If I give no seed, one that would repeat a figure is passed over for another new one.
 - `start.txt` filled from easy 7 has the same file names as `start-easy-7.txt` without `--fill`, so
   in one folder each replaces the other.

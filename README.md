@@ -47,7 +47,8 @@ Put this in `week2/start.txt`:
 
 Then `tmp/main sheets --figures week2/start.txt` saves `sheets/own-start-puzzles.svg` and
 `sheets/own-start-key.svg`, and prints the answers. The same file always gives the same pages.
-`--figures` can't be given with `--level` or `--seed`.
+`--figures` can only be given with `--level` or `--seed` if you add `--fill`, which is described
+below.
 
 The file has one instruction per line. Blank lines and anything after `#` are ignored.
 
@@ -86,6 +87,22 @@ If anything is wrong, no page is saved, and a message gives the line or the plac
 
     strokes: 1b: there's a loose end at 20,53. A line has to end on another
 
+## Filling the rest of your sheet
+
+    tmp/main sheets --figures week2/start.txt --fill --level easy --seed 7
+
+Your places come first, just as they are without `--fill`. Each place that's left gets the figure
+that's in that place on the sheet of that level and seed. The file above has four places, so 2b to
+3c are easy 7's 2b to 3c. If you use all nine, nothing is added.
+
+That saves `sheets/own-start-easy-7-puzzles.svg` and `sheets/own-start-easy-7-key.svg`, and prints
+all nine answers. Both pages say "own start easy 7", and the same file, level and seed always give
+the same pages. As usual, the level is `medium` if you leave it out, and the seed is a new one.
+
+No sheet has the same figure twice. So if your seed would fill a place with a figure or a look-alike
+that you already have, no page is saved, and a message names both places. Choose another seed, or
+leave `--seed` out to get one that fits.
+
 ## How sure it is
 
 The proofs are about a figure as the program holds it, which is a list of points and the lines
@@ -108,6 +125,10 @@ they show that the search ever finds a sheet, only what's true of one that it fi
 - A sheet of your own has a figure for each `figure` and `alike` that was read, and none needs more
   than six strokes. A look-alike needs the strokes that you asked for, and has two odd junctions for
   each. Reading the file is only tested.
+- A filled sheet has nine figures. Yours and their answers are unchanged and in their places, and
+  every other place has the figure and the answer that the seed's sheet has there. Filling is only
+  refused if the comparison below finds a repeat in a filled place. That the command uses the level
+  and the seed that you gave, and prints them on the pages, is only tested.
 
 **Checked on every figure, by checks that are proved**
 - The answer goes over every line exactly once and never jumps. A wrong one would stop the program.
@@ -119,8 +140,8 @@ they show that the search ever finds a sheet, only what's true of one that it fi
 
 **Checked at run time**
 - By level and seed, each row has a one-stroke figure, and three different stroke counts.
-- No figure is in two rows, or twice on a sheet of your own. It's proved that every sheet passes
-  this comparison, but the comparison itself is only tested.
+- No figure is in two rows, or twice on a sheet of your own, filled or not. It's proved that every
+  sheet passes this comparison, but the comparison itself is only tested.
 
 **Only tested**
 - Finding the junctions of overlapping shapes, and that a design is symmetrical and has a circle and
@@ -141,6 +162,9 @@ they show that the search ever finds a sheet, only what's true of one that it fi
 - That your figures are printed with exactly your ink, and that a look-alike stays in its square and
   differs by at most three pieces. test/own.py checks that from the saved pages, along with the
   rules above that aren't about rows.
+- That each place on a filled sheet's pages is drawn exactly as on your own sheet or the seed's, and
+  that the same file, level and seed give the same pages. test/fill.py checks that on seven sheets,
+  along with the rules above that aren't about rows.
 - That splitting, ordering or repeating lines changes nothing, and that a figure exactly at a limit
   is accepted.
 

@@ -32,7 +32,7 @@ Options is cli.Cli {
 // A random seed is kept short, since a teacher may copy it from a printed page.
 const random_seeds = 1_000_000
 
-// The files are named for their sheet, so one sheet never replaces a page of another.
+// The files are named for their sheet, so that sheets can share a folder.
 fn save_page(folder: cli.File, handout: Handout, page: Str, contents: Str) {
   name = "{handout.name.join("-")}-{page}.svg"
   io.save("{folder.path()}/{name}", contents)
