@@ -107,7 +107,11 @@ leave `--seed` out to get one that fits.
 
 The proofs are about a figure as the program holds it, which is a list of points and the lines
 between them. They don't show that this list matches the shapes, or that the pages show it. Nor do
-they show that the search ever finds a sheet, only what's true of one that it finds.
+they show that the search ever finds a sheet, or that a good file of yours is accepted.
+
+Several rules rely on comparing two figures, to see whether they're the same. That comparison is
+only tested. It takes figures of different sizes to be different, and it can miss a turned copy
+whose lines are off by as little as 0.2 mm.
 
 **Proved**
 - No way of drawing a figure a whole line at a time, without retracing, takes fewer strokes than the
@@ -120,15 +124,17 @@ they show that the search ever finds a sheet, only what's true of one that it fi
 - The second row's design has at least four odd junctions. That it's one of the row's figures is
   only tested.
 - On those sheets, a one-stroke figure has no odd junctions in the first row, and two in the others.
-- Replacing a faulty row changes no answer or its place, and leaves every sound row as it was first
-  drawn. That rows are first drawn as they always were is only tested.
-- A sheet of your own has a figure for each `figure` and `alike` that was read, and none needs more
-  than six strokes. A look-alike needs the strokes that you asked for, and has two odd junctions for
-  each. Reading the file is only tested.
+- A seed's row is only replaced if it has too small a circle, or the comparison finds one of its
+  figures in a row above. The new row has the same answers in the same places. That a seed starts
+  from the rows that it always did is only tested.
+- A sheet of your own has one place for each `figure` and `alike` that was read, and no figure needs
+  more than six strokes. A look-alike needs the strokes that you asked for, and has two odd
+  junctions for each stroke. Reading the file is only tested, and so is that each place shows the
+  figure that you gave, or one that looks like it.
 - A filled sheet has nine figures. Yours and their answers are unchanged and in their places, and
   every other place has the figure and the answer that the seed's sheet has there. Filling is only
-  refused if the comparison below finds a repeat in a filled place. That the command uses the level
-  and the seed that you gave, and prints them on the pages, is only tested.
+  refused if the comparison finds a repeat in a filled place. That the command uses the level and
+  the seed that you gave, and prints them on the pages, is only tested.
 
 **Checked on every figure, by checks that are proved**
 - The answer goes over every line exactly once and never jumps. A wrong one would stop the program.
@@ -140,8 +146,8 @@ they show that the search ever finds a sheet, only what's true of one that it fi
 
 **Checked at run time**
 - By level and seed, each row has a one-stroke figure, and three different stroke counts.
-- No figure is in two rows, or twice on a sheet of your own, filled or not. It's proved that every
-  sheet passes this comparison, but the comparison itself is only tested.
+- No figure is in two rows, or twice on a sheet of your own, filled or not, as far as the
+  comparison can tell. It's proved that every sheet passes it.
 
 **Only tested**
 - Finding the junctions of overlapping shapes, and that a design is symmetrical and has a circle and
