@@ -182,6 +182,21 @@ test "a refusal exits with 1, saves no page, and says where the fault is" with s
   })
 }
 
+test "a near miss is named, with a point that she can copy" with scenarios {
+  roof = "regular 3 0,0 0,5\npolygon -4.33,-2.5 4.33,-2.5 4.33,-8 -4.33,-8\n"
+  (shapes, typed, meant) = each(
+    (roof, "4.33,-2.5 ", "4.330127"),
+    ("regular 6 0,0 0,5\nline 4.33,2.5 -4.33,-2.5\n", "4.33,", "4.330127"),
+    ("polygon -5,-5 5,-5 5,5 -5,5\ncircle 0,0 7.08,0\n", "5,5 ", "5.006316"),
+  )
+
+  with_tool(() => {
+    ran = run_figures("miss.txt", "figure\n{shapes}")
+    expect ran.exit_code == 1 and ran.stdout == "" and ran.stderr.starts_with("strokes: 1a: ")
+    expect ["just misses", typed, meant].all(part => ran.stderr.contains(part))
+  })
+}
+
 test "a file that can't be read is refused, but a comment may hold any bytes" with scenarios {
   with_tool(() => {
     ran = run_command("sheets --figures missing.txt")
