@@ -30,6 +30,7 @@ refused, and I choose another seed or change my figure.
 13. On a saved sheet, `--fill` hasn't changed or moved any figure of mine, or any look-alike.
 14. Each filled place has the figure and the answer that it has on that level and seed's own sheet.
 15. The same file, level and seed always give the same pages.
+16. When my lines just miss, I'm given a point that I can copy to make them meet.
 
 ## Other rules
 
@@ -77,6 +78,11 @@ refused, and I choose another seed or change my figure.
   far enough. A figure may have no junction, and may need up to six strokes.
 - Points are the same only if they're within a millionth of a millimeter on the page. So a line to
   `4.33,-2.5` misses a corner that's at 4.330127…, and is refused.
+- A near miss is named ahead of any other fault in its figure, except a circle that's too small. A
+  gap of exactly 1 mm isn't one. Its points are given to a hundred-millionth of a millimeter, even
+  if one is beyond the 1000 that I may type.
+- Only one near miss is named at a time. A line's end and the corner that it was aimed at come
+  before the crossings that it makes on the way.
 - A number may have a sign and any number of decimal places, but no exponent.
 - A polygon's repeated first point counts neither as one of its three points, nor as another side.
 - A look-alike differs from its figure by at most three pieces of any length, and has two odd

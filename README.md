@@ -87,6 +87,12 @@ If anything is wrong, no page is saved, and a message gives the line or the plac
 
     strokes: 1b: there's a loose end at 20,53. A line has to end on another
 
+A loose end, corner or junction that's under 1 mm on the page from a corner, junction or line that
+it isn't on is a near miss. You're given both points, exactly enough to copy either one into your
+file. A line's nearest point is only given if no corner or junction is that near.
+
+    strokes: 1a: 4.33,2.5 just misses 4.330127019,2.5 by under 1 mm on the page. To make the lines meet, use the same point for both
+
 ## Filling the rest of your sheet
 
     tmp/main sheets --figures week2/start.txt --fill --level easy --seed 7
@@ -173,6 +179,7 @@ whose lines are off by as little as 0.2 mm.
   along with the rules above that aren't about rows.
 - That splitting, ordering or repeating lines changes nothing, and that a figure exactly at a limit
   is accepted.
+- That a near miss is named, and that copying its point makes the lines meet.
 
 slow/many_seeds.sh runs test/pages.py and test/seeds.py on about 150 sheets each, and
 slow/many_figures.py runs test/own.py's checks on 100 made-up figures. slow/printing.py prints a

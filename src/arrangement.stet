@@ -1,5 +1,5 @@
 // Overlaps curves, and cuts them into lines wherever they meet.
-import ./geometry { Curve, Point, are_traceable, crossings, is_same_point }
+import ./geometry { Curve, Point, are_traceable, crossings, distance, is_same_point, tolerance }
 import ./network { Line, Network }
 
 // `points` and `curves` give the shape of each of the network's points and lines. A point is a
@@ -26,11 +26,12 @@ pub fn arrange(shapes: [Curve]) -> Arrangement {
   Arrangement { network: Network { point_count: points.size, lines }, points, curves }
 }
 
-fn meeting_points(shapes: [Curve]) -> List<Point> {
+// Points that are closer than `blur` are given as one.
+pub fn meeting_points(shapes: [Curve], blur: F64 = tolerance) -> List<Point> {
   var points = List<Point>()
   for i, shape in shapes {
-    if not shape.is_circle() { add_new(edit points, [shape.at(0.0), shape.at(1.0)]) }
-    for earlier in shapes[..i] { add_new(edit points, crossings(earlier, shape)) }
+    if not shape.is_circle() { add_new(edit points, [shape.at(0.0), shape.at(1.0)], blur) }
+    for earlier in shapes[..i] { add_new(edit points, crossings(earlier, shape), blur) }
   }
 
   // A circle that meets nothing still needs a point, or it would be left out of the network.
@@ -41,9 +42,9 @@ fn meeting_points(shapes: [Curve]) -> List<Point> {
   points
 }
 
-fn add_new(edit points: List<Point>, candidates: [Point]) {
+fn add_new(edit points: List<Point>, candidates: [Point], blur: F64) {
   for candidate in candidates {
-    if not points.any(point => is_same_point(point, candidate)) { points.push(candidate) }
+    if not points.any(point => distance(point, candidate) < blur) { points.push(candidate) }
   }
 }
 

@@ -84,7 +84,7 @@ pub fn is_speck(curve: Curve) -> Bool { curve is :arc(arc) and not arc.radius >=
 
 // Finds lines that are too near between the samples that `Figure.of` takes, which old seeds have to
 // keep. That can be where a line is nearest to a circle, or midway between two forks.
-pub fn Figure.near_miss(self) -> Point? {
+pub fn Figure.narrow_gap(self) -> Point? {
   for i, line in @network.lines {
     curve = @curves[i]
     for j, other in @network.lines {

@@ -21,7 +21,7 @@ pub fn figure_of(shapes: [Curve]) -> Figure {
   }
 
   figure = Figure.of(lines)
-  if figure.near_miss() is some(spot) { fail Flaw.crowded_lines(spot) }
+  if figure.narrow_gap() is some(spot) { fail Flaw.crowded_lines(spot) }
   if crowded_marks(figure) is some((one, other)) { fail Flaw.crowded_marks(one, other) }
   figure
 }

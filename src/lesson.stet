@@ -7,6 +7,7 @@ import ./geometry { are_traceable }
 import ./handout { Handout, label }
 import ./ink
 import ./instructions { Entry, Strokes, max_strokes, read_entries }
+import ./miss { miss_reach, near_miss }
 import ./puzzle { Puzzle }
 import ./sheet { Sheet }
 import ./sketch { Sketch }
@@ -174,6 +175,13 @@ fn refusal_at(place: Size, advice: Str) -> Refusal {
 }
 
 fn advice(flaw: Flaw, sketch: Sketch) -> Text {
+  // A speck's points are all near each other, however well it's placed. No full stop follows a
+  // point that she may copy.
+  if flaw is not :speck(_) and near_miss(sketch.curves) is some(miss) {
+    return "{sketch.pinpoint(miss.from)} just misses {sketch.pinpoint(miss.to)} by under "
+      + "{miss_reach} mm on the page. To make the lines meet, use the same point for both"
+  }
+
   match flaw {
     :loose_end(end) => "there's a loose end at {sketch.locate(end)}. A line has to end on another"
     :not_connected => "it's in separate parts. A figure has to be connected, all in one piece"

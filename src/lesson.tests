@@ -46,6 +46,8 @@ test "a figure that breaks a rule is refused, with its place, the rule and the s
     ),
     (square + "circle 27,27 27,0", "two lines are too close near "),
     (square + "circle -1,-1 0,0", "the circle around -1,-1 is too small"),
+    (square + "circle 0,0 0.5,0", "the circle around 0,0 is too small"),
+    (square + "line 20,0 20,53.001", "20,53.001 just misses 20,54 by under 1 mm"),
   )
 
   expect outcome("{house_text}figure\n{shapes}").starts_with("1b: {expected}")
@@ -84,6 +86,18 @@ test "wherever a line just misses, she's given its end, and a point that mends i
   expect points.count(point => outcome_of("{start} {point}").contains("just misses")) == 1
   expect points.count(point => outcome_of("{start} {point}") == "1a  1 stroke, 2 odd junctions\n")
     == 1
+}
+
+test "an end that's within the tolerance of a corner, but crosses a side, misses the corner" {
+  start = "regular 3 0,0 5,7\nline -8.562178,0.830127 0,0"
+  message = outcome_of("{start} 3.562178,-7.830127")
+  expect message.contains(" 3.562178,-7.830127 ") and message.contains(" 3.562177826,-7.830127019 ")
+  expect outcome_of("{start} 3.562177826,-7.830127019") == "1a  1 stroke, 2 odd junctions\n"
+}
+
+test "so does the end of a line that repeats a side, and goes a hair past the corner" {
+  message = outcome_of("regular 8 0,0 1,3\nline 2.828427,1.414214 3,-1")
+  expect message.contains(" 2.828427,1.414214 ") and message.contains(" 2.828427125,1.414213562 ")
 }
 
 fn grid(columns: Int, rows: Int) -> Text {

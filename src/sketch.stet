@@ -3,7 +3,7 @@ import big { Integer }
 import decimal { Unbounded }
 import vectors { vec2 }
 import ./design { figure_width }
-import ./geometry { Curve, Point }
+import ./geometry { Curve, Point, tolerance }
 import ./shapes { Fit, Kind, Shape, all_curves }
 
 // Her figures are a hair larger than their square, by under a hundred-millionth of a millimeter, so
@@ -16,9 +16,8 @@ pub data Position { x: Unbounded, y: Unbounded }
 // A `Shape` in her coordinates.
 pub data GivenShape { kind: Kind, origin: Position, tip: Position } where origin != tip
 
-// `curves` fill the figure's square. In her coordinates, `center` is the middle of that square, and
-// `millimeter` is the length that's printed as one.
-pub type Sketch { pub readonly curves: List<Curve>, center: Point, millimeter: F64 }
+// `curves` fill the figure's square. Her coordinates get there by `grid`, and then by `fit`.
+pub type Sketch { pub readonly curves: List<Curve>, grid: Grid, fit: Fit }
 
 pub fn Sketch.of(given: [GivenShape]) -> Sketch {
   require given.size > 0
@@ -40,19 +39,19 @@ pub fn Sketch.of(given: [GivenShape]) -> Sketch {
   })
 
   fit = Fit.of(shapes, width)
-  span = grid.float(grid.span)
-  Sketch {
-    curves: all_curves(fit.applied_to(shapes)),
-    center: vec2(grid.float(grid.left), grid.float(grid.bottom)) + flipped(fit.center) * span,
-    millimeter: span / fit.scale,
-  }
+  Sketch { curves: all_curves(fit.applied_to(shapes)), grid, fit }
 }
 
 // Says where a point on the page is, as she would write it, to about a hundredth of a millimeter.
-pub fn Sketch.locate(self, point: Point) -> Text {
-  position = @center + flipped(point) * @millimeter
-  places = (2.0 - @millimeter.log10()).ceil().to_int_clamped(2, 15)
-  [position.x, position.y].map(each => (each.round_to(places) + 0.0).without_exponent()).join(",")
+pub fn Sketch.locate(self, point: Point) -> Text { @written(point, within: 0.01) }
+
+// The same, but so exactly that a line which is typed to end there meets the point.
+pub fn Sketch.pinpoint(self, point: Point) -> Text { @written(point, within: tolerance / 100.0) }
+
+fn Sketch.written(self, point: Point, within: F64) -> Text {
+  spot = flipped(@fit.center + point / @fit.scale)
+  places = @grid.places_for(within / @fit.scale)
+  "{@grid.coordinate(@grid.left, spot.x, places)},{@grid.coordinate(@grid.bottom, spot.y, places)}"
 }
 
 // On the page, y is downward.
@@ -70,7 +69,28 @@ fn Grid.point(self, position: Position) -> Point {
   )
 }
 
-fn Grid.float(self, units: Integer) -> F64 { ratio(units, whole(Unbounded.of_int(1), @places)) }
+// How many decimal places it takes to show this fraction of the span. It's at least two.
+fn Grid.places_for(self, fraction: F64) -> Size {
+  digits = @span.decimal().size
+  power = (ratio(@span, ten_to(digits)) * fraction).log10().floor().to_int()
+    else panic("a figure has a size")
+  max(2, @places - digits - power)
+}
+
+// Writes the coordinate that's this fraction of the span past `start`. A float couldn't hold it, if
+// the figure is small and far from (0, 0).
+fn Grid.coordinate(self, start: Integer, fraction: F64, places: Size) -> Text {
+  parts = Integer.from_float((fraction * 1e18).round()) else panic("a point is finite")
+  exact = start.mul(ten_to(18)).add(@span.mul(parts))
+  rounded = exact.mul(ten_to(places)).div_rounded(ten_to(@places + 18), :half_even)
+    else panic("a power of ten isn't 0")
+  digits = rounded.abs().decimal().pad_start(places + 1, '0')
+  point = digits.size - places
+  sign = if rounded.negative { "-" } else { "" }
+  "{sign}{digits[..point]}.{digits[point..]}".without_trailing_zeros()
+}
+
+fn ten_to(power: Size) -> Integer { Integer.from_int(10).pow(power) }
 
 fn ratio(top: Integer, bottom: Integer) -> F64 {
   top.divide_to_float(bottom) else panic("a shape has a size, and a coordinate has a limit")

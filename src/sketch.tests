@@ -35,3 +35,14 @@ test "a point on the page is located in her coordinates" {
   expect sketch.locate(vec2(3.0, -13.5)) == "1.333,13"
   expect Sketch.of([given(:line, "0,0", "0.00002,0")]).locate(vec2(0.0, 0.0)) == "0.00001,0"
 }
+
+test "a point is pinpointed with as many decimals as it needs, however small the figure is" {
+  sketch = Sketch.of([given(:polygon(6), "0,0", "0,5")])
+  expect sketch.pinpoint(sketch.curves[0].at(1.0)) == "4.330127019,2.5"
+  expect sketch.pinpoint(sketch.curves[3].at(0.0)) == "0,-5"
+
+  zeros = "0".repeat(each(0, 12, 30, 400))
+  tiny = Sketch.of([given(:line, "999,-999", "999.{zeros}3,-999.{zeros}1")])
+  expect tiny.pinpoint(vec2(0.0, 3.0)) == "999.{zeros}15,-999.{zeros}06666666667"
+  expect tiny.locate(vec2(0.0, 3.0)) == "999.{zeros}15,-999.{zeros}06667"
+}

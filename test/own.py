@@ -3,6 +3,7 @@
 import multiprocessing
 import os
 import pathlib
+import re
 import subprocess
 import xml.etree.ElementTree as xml
 
@@ -144,4 +145,4 @@ if __name__ == "__main__":
     # No figure has more junctions than 100 circles that all cross each other.
     circles = "".join(f"circle {i},{i * i % 101} {i + 200},{i * i % 101}\n" for i in range(100))
     refused = run("circles", "figure\n" + circles)
-    assert refused.returncode == 1 and "1a: the junctions or corners at" in refused.stderr
+    assert refused.returncode == 1 and re.match(r"strokes: 1a: \S+ just misses", refused.stderr)
