@@ -1,11 +1,5 @@
 # Notes
 
-## Open question
-
-What should `--fill` do if a place would be filled with a figure that's already on my sheet? Rule 9
-forbids the repeat, and rules 13 and 14 forbid changing either figure. So for now the sheet is
-refused, and I choose another seed or change my figure.
-
 ## Rules that must always hold
 
 1. The key goes over every line exactly once, and no stroke jumps.
@@ -31,6 +25,8 @@ refused, and I choose another seed or change my figure.
 14. Each filled place has the figure and the answer that it has on that level and seed's own sheet.
 15. The same file, level and seed always give the same pages.
 16. When my lines just miss, I'm given a point that I can copy to make them meet.
+17. A fill that would repeat a figure is refused with both places. With no `--seed`, another seed is
+    taken.
 
 ## Other rules
 
@@ -102,8 +98,7 @@ refused, and I choose another seed or change my figure.
 - A filled sheet is one of my own, so the rules for rows don't apply to it. In a row that I've
   begun, the figures needn't look alike, and two may need the same number of strokes.
 - A filled place keeps the rules for a seed's figures, and not the stricter gap for mine.
-- If a filled place would repeat a figure or a look-alike, the refusal names both places, the level
-  and the seed. The seed's figures in the places that I've used aren't printed, and don't count.
-- If I give no seed, one that would repeat a figure is passed over for another new one.
+- A fill can't repeat a look-alike either, and its refusal also names the level and the seed. The
+  seed's figures in the places that I've used aren't printed, and don't count.
 - `start.txt` filled from easy 7 has the same file names as `start-easy-7.txt` without `--fill`, so
   in one folder each replaces the other.
