@@ -206,6 +206,15 @@ test "a file that can't be read is refused, but a comment may hold any bytes" wi
   })
 }
 
+test "if a folder has the key's name, nothing is saved or printed" with scenarios {
+  with_tool(() => {
+    write_file("sheets/own-house-key.svg/keep.txt", "A folder has the key's name.\n")
+    ran = run_figures("house.txt", house_text)
+    expect ran.exit_code == 1 and ran.stdout == "" and ran.stderr.contains("own-house-key.svg")
+    expect read_file("sheets/own-house-puzzles.svg") is none
+  })
+}
+
 test "--figures with a level or a seed is a wrong command line" with scenarios {
   option = each("--level medium", "--seed 0", "--seed 7")
   with_tool(() => {

@@ -21,15 +21,31 @@ diff -r first again
 if cmp -s first.txt other.txt; then "$PROGRAM" other > other.txt; fi
 if cmp -s first.txt other.txt; then echo "it keeps making the same sheet"; exit 1; fi
 
-# It exits with 1 if it can't print, or can't save a page.
+# If it can't print, it still replaces both pages, and exits with 1.
+for page in again/medium-*; do echo old > "$page"; done
 status=0
-"$PROGRAM" full --seed 1 > /dev/full 2> errors.txt || status=$?
+"$PROGRAM" again --seed "$seed" > /dev/full 2> errors.txt || status=$?
 test "$status" = 1
-mkdir -p blocked/medium-1-key.svg
+diff -r first again
+
+for page in again/medium-*; do echo old > "$page"; done
 status=0
-"$PROGRAM" blocked --seed 1 > blocked.txt 2> errors.txt || status=$?
+"$PROGRAM" again --seed "$seed" >&- 2> errors.txt || status=$?
 test "$status" = 1
-grep -q medium-1-key.svg errors.txt
-test "$(cat blocked.txt)" = "Saved medium-1-puzzles.svg"
+diff -r first again
+
+# If a folder has one page's name, it exits with 1, prints nothing and leaves the other page alone.
+for pages in "key puzzles" "puzzles key"; do
+  set -- $pages
+  mkdir -p "$1/medium-1-$1.svg"
+  echo old > "$1/medium-1-$2.svg"
+  status=0
+  "$PROGRAM" "$1" --seed 1 > blocked.txt 2> errors.txt || status=$?
+  test "$status" = 1
+  grep -q "medium-1-$1.svg" errors.txt
+  test ! -s blocked.txt
+  test "$(cat "$1/medium-1-$2.svg")" = old
+  test "$(ls -A "$1" | wc -l)" = 2
+done
 
 "$PROGRAM" --help | grep -q usage
