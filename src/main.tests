@@ -1,5 +1,5 @@
 // These tests run the real main on a simulated machine.
-import server/scenarios { CommandResult, read_file, run_command, write_file }
+import server/scenarios { CommandResult, main_host, read_file, run_command, write_file }
 import ./samples { house_text, ringed_triangles_text }
 
 fn with_tool(scene: fn()) {
@@ -212,6 +212,42 @@ test "if a folder has the key's name, nothing is saved or printed" with scenario
     ran = run_figures("house.txt", house_text)
     expect ran.exit_code == 1 and ran.stdout == "" and ran.stderr.contains("own-house-key.svg")
     expect read_file("sheets/own-house-puzzles.svg") is none
+  })
+}
+
+// Runs the house over an old pair of pages. The disk fails once after `calls` calls, or from then
+// on. Returns whether the run got that far.
+fn check_failing_disk(calls: Size, recovers: Bool) -> Bool {
+  handout = Lesson.read(house_text).handout(["house"])
+  [puzzles_path, key_path] = ["sheets/own-house-puzzles.svg", "sheets/own-house-key.svg"]
+  write_file(puzzles_path, "old")
+  write_file(key_path, "old")
+  failing = [Int(calls)] + List.filled(if recovers { 0 } else { 1000 }, 0)
+  main_host().edit_disk(disk => { disk.failing_calls = failing })
+  ran = run_command("sheets --figures house.txt")
+  unused = main_host().edit_disk(disk => replace(edit disk.failing_calls, []).size)
+
+  pages = [read_file(puzzles_path), read_file(key_path)]
+  is_new = [pages[0] == worksheet.draw(handout), pages[1] == key.draw(handout)]
+  expect is_new == [false, false] or pages.all(page => page != "old")
+  expect [0, 1].all(i => is_new[i] or pages[i] == "old" or pages[i] is none)
+  expect if ran.exit_code == 0 {
+    is_new == [true, true]
+  } else {
+    ran.exit_code == 1 and ran.stdout == ""
+  }
+
+  unused < failing.size
+}
+
+test "wherever the disk fails, no new page is left beside an old one" with scenarios {
+  set_time_limit(120s)
+  recovers = each(true, false)
+  with_tool(() => {
+    write_file("house.txt", house_text)
+    var calls = 0
+    while check_failing_disk(calls, recovers) { calls += 1 }
+    expect calls > 10
   })
 }
 
