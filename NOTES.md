@@ -27,6 +27,7 @@
 16. When my lines just miss, I'm given a point that I can copy to make them meet.
 17. A fill that would repeat a figure is refused with both places. With no `--seed`, another seed is
     taken.
+18. A single run that ends by itself, even with an error, never leaves a new page beside an old one.
 
 ## Other rules
 

@@ -27,7 +27,12 @@ could have either fault, and such a row is now replaced. So a rare row on an old
 differ from its key, but its answers still hold.
 
 It exits with 1 if it refuses your figures or can't save or print, and with 2 if the command line is
-wrong.
+wrong. A run that can't print still saves both pages. One that can't save both prints no answers,
+and leaves no new page beside an old one. The old pages usually stay, but if the disk fails at the
+last moment, either or both may be missing.
+
+Two runs at once that save the same names aren't safe. They can leave one's puzzles beside the
+other's key, so run them in turn, or into different folders.
 
 ## Your own figures
 
@@ -141,6 +146,7 @@ whose lines are off by as little as 0.2 mm.
   every other place has the figure and the answer that the seed's sheet has there. Filling is only
   refused if the comparison finds a repeat in a filled place. That the command uses the level and
   the seed that you gave, and prints them on the pages, is only tested.
+- The files' names and the answers are only printed once saving has succeeded.
 
 **Checked on every figure, by checks that are proved**
 - The answer goes over every line exactly once and never jumps. A wrong one would stop the program.
@@ -180,6 +186,7 @@ whose lines are off by as little as 0.2 mm.
 - That splitting, ordering or repeating lines changes nothing, and that a figure exactly at a limit
   is accepted.
 - That a near miss is named, and that copying its point makes the lines meet.
+- That no new page is left beside an old one. A simulated disk is made to fail at each step.
 
 slow/many_seeds.sh runs test/pages.py and test/seeds.py on about 150 sheets each, and
 slow/many_figures.py runs test/own.py's checks on 100 made-up figures. slow/printing.py prints a

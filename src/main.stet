@@ -1,6 +1,7 @@
 // strokes FOLDER [--level LEVEL] [--seed N]
 // strokes FOLDER --figures FILE [--fill [--level LEVEL] [--seed N]]
 import cli
+import file_changes { SaveOptions }
 import io
 import system
 import ./handout { Handout }
@@ -32,11 +33,28 @@ Options is cli.Cli {
 // A random seed is kept short, since a teacher may copy it from a printed page.
 const random_seeds = 1_000_000
 
+data Page { file_name: Text, svg: Text }
+
 // The files are named for their sheet, so that sheets can share a folder.
-fn save_page(folder: cli.File, handout: Handout, page: Str, contents: Str) {
-  name = "{handout.name.join("-")}-{page}.svg"
-  io.save("{folder.path()}/{name}", contents)
-  io.write_stdout("Saved {name}\n")
+fn pages_of(handout: Handout) -> List<Page> {
+  name = handout.name.join("-")
+  [
+    Page { file_name: "{name}-puzzles.svg", svg: worksheet.draw(handout) },
+    Page { file_name: "{name}-key.svg", svg: key.draw(handout) },
+  ]
+}
+
+// The new pages are written under other names first, so most failures leave the old ones alone.
+// Those are then removed before any new one takes its name, since that can fail for just one.
+fn save_pages(path: Path, pages: [Page]) {
+  folder = io.Folder.open_to_edit(path)
+  file_changes.save_many(batch => {
+    for page in pages {
+      batch.stage(folder, page.file_name, SaveOptions { mode: 0o666 }, add => add(page.svg))
+    }
+
+    for page in pages { folder.remove(page.file_name) }
+  })
 }
 
 // The file's name, without its folder and its last extension.
@@ -74,13 +92,16 @@ fn filled_handout(lesson: Lesson, name: Str, level: Level?, seed: u64?) -> Hando
 }
 
 fn run(options: Options) {
+  // A failure to print can't stop a page from being saved, and a failure to save prints nothing.
+  claim before io.write_stdout(_) { save_pages returned _ }
+
   // This comes first, so that a refusal leaves nothing behind.
   own = if options.figures is some(file) { own_handout(file, options) } else { none }
   io.make_folders(options.folder.path())
   handout = own else chosen_sheet(options.level, options.seed).handout()
-  save_page(options.folder, handout, "puzzles", worksheet.draw(handout))
-  save_page(options.folder, handout, "key", key.draw(handout))
-  io.write_stdout(handout.answers())
+  pages = pages_of(handout)
+  save_pages(options.folder.path(), pages)
+  io.write_stdout(pages.map(page => "Saved {page.file_name}\n").join("") + handout.answers())
 }
 
 fn main() -> u8 {

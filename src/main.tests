@@ -251,6 +251,19 @@ test "wherever the disk fails, no new page is left beside an old one" with scena
   })
 }
 
+test "a disk with room for just one page leaves both old ones" with scenarios {
+  room = worksheet.draw(Lesson.read(house_text).handout(["house"])).size + 100
+  paths = ["sheets/own-house-puzzles.svg", "sheets/own-house-key.svg"]
+  with_tool(() => {
+    write_file("house.txt", house_text)
+    for path in paths { write_file(path, "old") }
+    main_host().edit_disk(disk => { disk.free_bytes = room })
+    ran = run_command("sheets --figures house.txt")
+    expect ran.exit_code == 1 and ran.stdout == "" and ran.stderr.contains("own-house-key.svg")
+    expect paths.all(path => read_file(path) == "old")
+  })
+}
+
 test "--figures with a level or a seed is a wrong command line" with scenarios {
   option = each("--level medium", "--seed 0", "--seed 7")
   with_tool(() => {

@@ -48,4 +48,13 @@ for pages in "key puzzles" "puzzles key"; do
   test "$(ls -A "$1" | wc -l)" = 2
 done
 
+# Runs that save different names can share a folder at the same time.
+for name in a b c d e f; do
+  printf 'figure\ncircle 0,0 1,0\n' > "$name.txt"
+  "$PROGRAM" in-turn --figures "$name.txt" > /dev/null
+done
+for name in a b c d e f; do "$PROGRAM" at-once --figures "$name.txt" > /dev/null & done
+wait
+diff -r in-turn at-once
+
 "$PROGRAM" --help | grep -q usage
