@@ -197,6 +197,23 @@ test "a near miss is named, with a point that she can copy" with scenarios {
   })
 }
 
+test "pasted line breaks end a comment, and count in a line's number" with scenarios {
+  pasted = "figure\npolygon 0,0 6,0 6,6 0,6 # walls\u{2028}line 0,0 6,6\nfigure\n"
+    + "polygon 0,0 6,0 6,4 0,4 # envelope\rline 0,0 6,4 # one flap\u{b}line 0,4 6,0\r\n"
+  stdout = """
+    Saved own-pasted-puzzles.svg
+    Saved own-pasted-key.svg
+    1a  1 stroke, 2 odd junctions
+    1b  2 strokes, 4 odd junctions
+
+    """
+  with_tool(() => {
+    expect run_figures("pasted.txt", pasted) == CommandResult { exit_code: 0, stdout }
+    ran = run_figures("breaks.txt", "# Monday\r\n\rfigure\u{2029}circle 0,0 5\n")
+    expect ran.exit_code == 1 and ran.stdout == "" and ran.stderr.starts_with("strokes: line 4:")
+  })
+}
+
 test "a file that can't be read is refused, but a comment may hold any bytes" with scenarios {
   with_tool(() => {
     ran = run_command("sheets --figures missing.txt")
