@@ -15,6 +15,42 @@ test "blank lines, comments, tabs and Windows' line ends are ignored" {
   expect sizes("# figure\n\n") == []
 }
 
+table Break           | text: Str {
+  line_feed           | "\n"
+  windows             | "\r\n"
+  carriage_return     | "\r"
+  vertical_tab        | "\u{b}"
+  form_feed           | "\u{c}"
+  next_line           | "\u{85}"
+  line_separator      | "\u{2028}"
+  paragraph_separator | "\u{2029}"
+}
+
+data WrittenLine { has_shape: Bool, has_comment: Bool, end: Break }
+
+type WrittenLines = List<WrittenLine> where it.size <= 20
+
+test "every line that she sees is read and counted, whatever ends it" (lines: WrittenLines) {
+  var text = "figure\ncircle 0,0 1,0\n"
+  for line in lines {
+    // The space keeps an empty line's LF from joining the CR before it.
+    text.add(if line.has_shape { "line 0,0 1,0" } else { " " })
+    if line.has_comment { text.add("# walls") }
+    text.add(line.end.text)
+  }
+
+  expect sizes(text) == [1 + lines.count(line => line.has_shape)]
+  expect sizes(text + "mistake") fails BadLine {
+    number: lines.size + 3,
+    advice: "`mistake` isn't figure, alike, line, polygon, circle or regular",
+  }
+}
+
+test "nothing else ends a comment" (character: Char) {
+  is_break = Break.all.any(each => each.text == "{character}")
+  expect sizes("figure\ncircle 0,0 1,0 # {character}line 0,0 1,0") == [1 + Int(is_break)]
+}
+
 test "a coordinate is a decimal from -1000 to 1000" {
   good = each("-1000", "1000.000", "+3", ".5", "5.", "007", "0.{"0".repeat(400)}1")
   expect sizes("figure\nline 0,0 {good},0\nfigure\nline 0,0 0,{good}") == [1, 1]
