@@ -55,7 +55,8 @@ Then `tmp/main sheets --figures week2/start.txt` saves `sheets/own-start-puzzles
 `--figures` can only be given with `--level` or `--seed` if you add `--fill`, which is described
 below.
 
-The file has one instruction per line. Blank lines and anything after `#` are ignored.
+The file has one instruction per line. Blank lines and anything after `#` are ignored. A line ends
+at LF, CRLF, a lone CR, a vertical tab, a form feed, U+0085, U+2028 or U+2029.
 
 | Instruction | What it does |
 |-|-|

@@ -30,7 +30,7 @@ data Draft { line_number: Int, shapes: List<GivenShape> }
 // Returns the entries in the order of their places.
 pub fn read_entries(text: Str) -> List<Entry> {
   var entries = List<Entry>(), draft: Draft? = none
-  for index, line in text.lines() {
+  for index, line in with_line_feeds(text).lines() {
     number = index + 1
     words = line.cut('#').0.words().list()
     if words.is_empty() { continue }
@@ -65,6 +65,15 @@ pub fn read_entries(text: Str) -> List<Entry> {
 
   if draft is some(last) { entries.push(last.finished(entries.size)) }
   entries
+}
+
+// An editor may show any of these as a new line. CRLF comes first, so that it's one break.
+const line_breaks: List<Text> = ["\r\n", "\r", "\u{b}", "\u{c}", "\u{85}", "\u{2028}", "\u{2029}"]
+
+fn with_line_feeds(text: Str) -> Text {
+  var plain: Text = text
+  for line_break in line_breaks { plain = plain.replace(line_break, "\n") }
+  plain
 }
 
 fn Draft.finished(self, place: Size) -> Entry {
