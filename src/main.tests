@@ -166,10 +166,13 @@ test "her figures may be exactly at the limits, and need six strokes" with scena
 test "a refusal exits with 1, saves no page, and says where the fault is" with scenarios {
   crossed = "figure\npolygon 0,0 100,0 100,100 0,100\nline 0,0 100,100\nline 0,100 100,0\n"
   on_its_side = "figure\npolygon 10,0 12,0 13,1 12,2 10,2\nline 12,0 12,2 10,0\nline 10,2 12,0\n"
+  ringed = "figure\ncircle 0,0 5,0\n"
+  turned_chord = "line 3.5723634,3.4983167 -3.5723634,3.4983167\n"
   (text, message) = each(
     ("{house_text}{crossed}line 55,0 55,100\n", "1b: the junctions or corners at 50,50 and 55,45"),
     ("figure\nregular 4 0,0 4,4\ncircle 0,0 2,0\n", "1a: it's in separate parts"),
     ("{house_text}figure\ncircle 0,0 1,0\n{on_its_side}", "1a and 1c are the same figure"),
+    (ringed + "line 5,0 0,5\n" + ringed + turned_chord, "1a and 1b are the same figure"),
     ("# Monday\n\nfigure\ncircle 0,0 5\n", "line 4: `5` isn't a point"),
     ("", "there's no `figure`"),
   )
