@@ -1,3 +1,4 @@
+import random { Rng }
 import ./geometry { Arc, Curve, polygon, segment }
 import ./samples { ring, rule, square }
 
@@ -75,4 +76,37 @@ test "figures in their squares are the same until a line is 0.35 mm out" {
   expect is_same_in_square(box(54.0, 30.0), each(box(54.0, 30.68), box(30.68, 54.0)))
   expect not is_same_in_square(box(54.0, 30.0), each(box(54.0, 30.72), box(30.72, 54.0)))
   expect is_same_in_square(box(40.0, 40.0), Figure.of(square(-13.0, -27.0, 40.0)))
+}
+
+// A ring with a bent chord, or a quadrilateral with a diagonal. Each point is `out` from its place,
+// in a direction of its own.
+fn shaky(has_ring: Bool, angles: [F64; 4], out: F64, edit rng: Rng) -> List<Curve> {
+  corners = angles.map(angle => polar(27.0, angle) + polar(out, tau * rng.float()))
+  if not has_ring { return polygon(corners) + [segment(corners[0], corners[2])] }
+
+  [from, to] = [angles[0], angles[1]].map(angle => {
+    polar(27.0, angle + (if rng.below(2) == 0 { out } else { -out }) / 27.0)
+  }) else panic("two ends")
+
+  bend = polar(8.0, angles[0] + 0.5) + polar(out, tau * rng.float())
+  [ring(0.0, 0.0, 27.0), segment(from, bend), segment(bend, to)]
+}
+
+test "a copy with no point over 0.3 mm out is found at any angle" (move: Move, seed: u32) {
+  var rng = random.new(seed)
+  has_ring = each(true, false)
+  angles = [0.0, 1.3 + 0.5 * rng.float(), 2.9 + 0.5 * rng.float(), 4.5 + 0.5 * rng.float()]
+  one = Figure.of(shaky(has_ring, angles, 0.0, edit rng))
+  other = move.of(shaky(has_ring, angles, 0.3, edit rng))
+  expect is_same_in_square(one, other) and is_same_in_square(other, one)
+}
+
+// Each side is out by half of the difference, and no other way of holding them does better.
+test "at any angle, 0.3 mm out all round is the same, and over 0.35 mm isn't" (move: Move) {
+  expect is_same_in_square(box(54.0, 30.0), move.of(box(54.0, 30.6).curves))
+  expect not is_same_in_square(box(54.0, 30.0), move.of(box(54.0, 30.71).curves))
+
+  one = Figure.of(lopsided(10.0, 25.0))
+  expect is_same_in_square(one, move.of(lopsided(10.0, 25.6)))
+  expect not is_same_in_square(one, move.of(lopsided(10.0, 25.8)))
 }
