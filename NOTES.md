@@ -32,7 +32,8 @@
 ## Other rules
 
 - Two figures are the same if each one's lines would lie on the other's ink, so a difference under
-  half a line's width, 0.35 mm, doesn't count. Rows may look alike if they share no figure.
+  half a line's width, 0.35 mm, doesn't count. That's wherever they fit best, so moving one line by
+  0.6 mm may not make a new figure. Rows may look alike if they share no figure.
 - No figure has a loose end.
 - Corners are kept 6 mm from each other and from junctions too, and odd junctions 9 mm apart.
 - At most six lines meet at a junction.

@@ -122,8 +122,11 @@ between them. They don't show that this list matches the shapes, or that the pag
 they show that the search ever finds a sheet, or that a good file of yours is accepted.
 
 Several rules rely on comparing two figures, to see whether they're the same. That comparison is
-only tested. It takes figures of different sizes to be different, and it can miss a turned copy
-whose lines are off by as little as 0.2 mm.
+only tested. It takes figures of different sizes to be different. On a sheet of your own, filled or
+not, it finds any copy that has no point over 0.3 mm out, at any angle, mirrored or not. It can miss
+one that's from 0.3 to 0.35 mm out, and past that the figures count as different. Sheets by level
+and seed keep a simpler comparison, so that their pages don't change. That one can miss a turned
+copy whose lines are off by as little as 0.2 mm.
 
 **Proved**
 - No way of drawing a figure a whole line at a time, without retracing, takes fewer strokes than the
