@@ -163,6 +163,44 @@ test "her figures may be exactly at the limits, and need six strokes" with scena
   })
 }
 
+test "figures that only come near to a fault are saved" with scenarios {
+  text = """
+    figure  # split beside a corner
+    polygon 0,7 7,3 7.0000000003,3 8,3 9,9
+    figure  # the walls meet the roof
+    regular 3 0,0 0,5
+    polygon -4.330127,-2.5 4.330127,-2.5 4.330127,-8 -4.330127,-8
+    figure  # a crossed square
+    polygon 0,0 6,0 6,6 0,6
+    line 0,0 6,6
+    line 0,6 6,0
+    figure  # on its corner, it's printed smaller
+    polygon 3,0 6,3 3,6 0,3
+    line 3,0 3,6
+    line 0,3 6,3
+    figure
+    circle 0,0 5,0
+    line 5,0 0,5
+    figure  # a shorter chord
+    circle 0,0 5,0
+    line 3,4 -3,4
+    """
+  stdout = """
+    Saved own-good-puzzles.svg
+    Saved own-good-key.svg
+    1a  1 stroke, 0 odd junctions
+    1b  1 stroke, 2 odd junctions
+    1c  2 strokes, 4 odd junctions
+    2a  2 strokes, 4 odd junctions
+    2b  1 stroke, 2 odd junctions
+    2c  1 stroke, 2 odd junctions
+
+    """
+  with_tool(() => {
+    expect run_figures("good.txt", text) == CommandResult { exit_code: 0, stdout }
+  })
+}
+
 test "a refusal exits with 1, saves no page, and says where the fault is" with scenarios {
   crossed = "figure\npolygon 0,0 100,0 100,100 0,100\nline 0,0 100,100\nline 0,100 100,0\n"
   on_its_side = "figure\npolygon 10,0 12,0 13,1 12,2 10,2\nline 12,0 12,2 10,0\nline 10,2 12,0\n"
