@@ -188,7 +188,8 @@ copy whose lines are off by as little as 0.2 mm.
   that the same file, level and seed give the same pages. test/fill.py checks that on seven sheets,
   along with the rules above that aren't about rows.
 - That splitting, ordering or repeating lines changes nothing, and that a figure exactly at a limit
-  is accepted.
+  is accepted. One exception is known: a split within a hair of a corner that bends by under a
+  thousandth of a degree can move that corner enough to break a limit that it's exactly at.
 - That a near miss is named, and that copying its point makes the lines meet.
 - That no new page is left beside an old one. A simulated disk is made to fail at each step.
 

@@ -6,6 +6,9 @@ import ./variation { crowded_marks, has_room_for_marks }
 // The parts of one line differ from it by far less than this.
 const rounding = 1e-9
 
+// A part this long strays by more than `rounding` from any other line that it meets at a corner.
+const tiny_length = 0.01
+
 // Returns the figure that the shapes' ink makes, or fails with a `Flaw` if that breaks any rule.
 pub fn figure_of(shapes: [Curve]) -> Figure {
   claim if succeeds { has_room_for_marks(result) and are_traceable(result.curves) }
@@ -29,23 +32,41 @@ pub fn figure_of(shapes: [Curve]) -> Figure {
 // Returns each stretch of ink once, as long as it goes on, and in an order that depends only on
 // where it is. Arcs have to run clockwise, and mustn't overlap unless they're whole circles.
 pub fn merged(curves: [Curve]) -> List<Curve> {
-  // Exact parts are joined first, or a tiny one at a corner could go to the wrong line.
-  merged_within(merged_within(curves, rounding), tolerance)
+  // Exact parts are joined first, so that they don't go to a line that's only near.
+  merged_within(merged_within(with_tiny_parts_joined(curves), rounding), tolerance)
+}
+
+// A tiny part at a corner is nearly in line with both sides, and would move the corner if it went
+// to the wrong one. So the reach grows slowly, and each goes to the side that it fits best.
+fn with_tiny_parts_joined(curves: [Curve]) -> List<Curve> {
+  var parts = curves.filter(curve => curve.length() < tiny_length)
+  if parts.is_empty() { return curves }
+  var lines = curves.filter(curve => not curve.length() < tiny_length)
+  for power in reverse 0..10 {
+    for edit line in lines { line = grown(line, edit parts, tolerance / 10.0.powi(power)) }
+  }
+
+  lines + parts
 }
 
 // Lines grow from their longest parts, since a short part's direction is less exact.
 fn merged_within(curves: [Curve], reach: F64) -> List<Curve> {
   var parts = curves.sorted_by(curve => curve.length()), lines = List<Curve>()
   while parts.pop() is some(longest) {
-    var line = longest
-    while parts.find_last_where(part => joined(line, part, reach) is not none) is some(index) {
-      line = joined(line, parts.remove(index), reach) else panic("that part was found to join")
-    }
-
-    lines.push(from_the_left(line))
+    lines.push(from_the_left(grown(longest, edit parts, reach)))
   }
 
   lines.sorted_by(line => (sort_key(line.at(0.0)), sort_key(line.at(0.5))))
+}
+
+// Takes every part that continues a line or lies along it, and returns the line that they make.
+fn grown(start: Curve, edit parts: List<Curve>, reach: F64) -> Curve {
+  var line = start
+  while parts.find_last_where(part => joined(line, part, reach) is not none) is some(index) {
+    line = joined(line, parts.remove(index), reach) else panic("that part was found to join")
+  }
+
+  line
 }
 
 fn joined(line: Curve, part: Curve, reach: F64) -> Curve? {
