@@ -82,12 +82,17 @@ fn Grid.places_for(self, fraction: F64) -> Size {
 fn Grid.coordinate(self, start: Integer, fraction: F64, places: Size) -> Text {
   parts = Integer.from_float((fraction * 1e18).round()) else panic("a point is finite")
   exact = start.mul(ten_to(18)).add(@span.mul(parts))
-  rounded = exact.mul(ten_to(places)).div_rounded(ten_to(@places + 18), :half_even)
-    else panic("a power of ten isn't 0")
+
+  // Rounding twice keeps the float's error from breaking a tie.
+  rounded = without_digits(without_digits(exact.mul(ten_to(places)), @places + 15), 3)
   digits = rounded.abs().decimal().pad_start(places + 1, '0')
   point = digits.size - places
   sign = if rounded.negative { "-" } else { "" }
   "{sign}{digits[..point]}.{digits[point..]}".without_trailing_zeros()
+}
+
+fn without_digits(number: Integer, count: Size) -> Integer {
+  number.div_rounded(ten_to(count), :half_up) else panic("a power of ten isn't 0")
 }
 
 fn ten_to(power: Size) -> Integer { Integer.from_int(10).pow(power) }

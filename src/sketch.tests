@@ -46,3 +46,8 @@ test "a point is pinpointed with as many decimals as it needs, however small the
   expect tiny.pinpoint(vec2(0.0, 3.0)) == "999.{zeros}15,-999.{zeros}06666666667"
   expect tiny.locate(vec2(0.0, 3.0)) == "999.{zeros}15,-999.{zeros}06667"
 }
+
+test "a tie is rounded away from zero" {
+  sketch = Sketch.of([given(:line, "-3,7", "4,9"), given(:line, "0,7", "-1.4375,8.4625")])
+  expect sketch.locate(sketch.curves[1].at(1.0)) == "-1.438,8.463"
+}
