@@ -29,7 +29,7 @@ differ from its key, but its answers still hold.
 It exits with 1 if it refuses your figures or can't save or print, and with 2 if the command line is
 wrong. A run that can't print still saves both pages. One that can't save both prints no answers,
 and leaves no new page beside an old one. The old pages usually stay, but if the disk fails at the
-last moment, either or both may be missing.
+last moment, only a key may be left.
 
 Two runs at once that save the same names aren't safe. They can leave one's puzzles beside the
 other's key, so run them in turn, or into different folders.
@@ -150,7 +150,8 @@ copy whose lines are off by as little as 0.2 mm.
   every other place has the figure and the answer that the seed's sheet has there. Filling is only
   refused if the comparison finds a repeat in a filled place. That the command uses the level and
   the seed that you gave, and prints them on the pages, is only tested.
-- The files' names and the answers are only printed once saving has succeeded.
+- The files' names and the answers are only printed once saving has ended without an error. That
+  it saves both pages is only tested.
 
 **Checked on every figure, by checks that are proved**
 - The answer goes over every line exactly once and never jumps. A wrong one would stop the program.

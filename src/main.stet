@@ -1,9 +1,9 @@
 // strokes FOLDER [--level LEVEL] [--seed N]
 // strokes FOLDER --figures FILE [--fill [--level LEVEL] [--seed N]]
 import cli
-import file_changes { SaveOptions }
+import file_changes { PendingFile, SaveOptions }
 import io
-import system
+import system { Disk }
 import ./handout { Handout }
 import ./key
 import ./lesson { Lesson, Refusal }
@@ -35,25 +35,26 @@ const random_seeds = 1_000_000
 
 data Page { file_name: Text, svg: Text }
 
-// The files are named for their sheet, so that sheets can share a folder.
-fn pages_of(handout: Handout) -> List<Page> {
-  name = handout.name.join("-")
-  [
-    Page { file_name: "{name}-puzzles.svg", svg: worksheet.draw(handout) },
-    Page { file_name: "{name}-key.svg", svg: key.draw(handout) },
-  ]
+// Both pages are written under other names first, so most failures leave the old ones alone. Either
+// can still fail to take its name, so the old puzzles are removed before the key takes its own.
+fn save_pages(path: Path, puzzles: Page, key_page: Page) {
+  folder = io.Folder.open_to_edit(path)
+  with_draft(folder, puzzles, new_puzzles => with_draft(folder, key_page, new_key => {
+    folder.remove(puzzles.file_name)
+    new_key.commit()
+    new_puzzles.commit()
+  }))
 }
 
-// The new pages are written under other names first, so most failures leave the old ones alone.
-// Those are then removed before any new one takes its name, since that can fail for just one.
-fn save_pages(path: Path, pages: [Page]) {
-  folder = io.Folder.open_to_edit(path)
-  file_changes.save_many(batch => {
-    for page in pages {
-      batch.stage(folder, page.file_name, SaveOptions { mode: 0o666 }, add => add(page.svg))
+fn with_draft(folder: io.Folder, page: Page, finish: fn(PendingFile) fails io.Error) {
+  options = SaveOptions { mode: 0o666 }
+  file_changes.with_uncommitted_file_in(folder, page.file_name, options, draft => {
+    if Disk.write_at(draft.file, 0, page.svg) is :failed(reason) {
+      fail folder.error(page.file_name, reason)
     }
 
-    for page in pages { folder.remove(page.file_name) }
+    if Disk.sync(draft.file, false) is :failed(reason) { fail folder.error(page.file_name, reason) }
+    finish(draft)
   })
 }
 
@@ -94,14 +95,19 @@ fn filled_handout(lesson: Lesson, name: Str, level: Level?, seed: u64?) -> Hando
 fn run(options: Options) {
   // A failure to print can't stop a page from being saved, and a failure to save prints nothing.
   claim before io.write_stdout(_) { save_pages returned _ }
+  claim never uses Stdout except [io.write_stdout]
 
   // This comes first, so that a refusal leaves nothing behind.
   own = if options.figures is some(file) { own_handout(file, options) } else { none }
   io.make_folders(options.folder.path())
   handout = own else chosen_sheet(options.level, options.seed).handout()
-  pages = pages_of(handout)
-  save_pages(options.folder.path(), pages)
-  io.write_stdout(pages.map(page => "Saved {page.file_name}\n").join("") + handout.answers())
+
+  // The files are named for their sheet, so that sheets can share a folder.
+  name = handout.name.join("-")
+  puzzles = Page { file_name: "{name}-puzzles.svg", svg: worksheet.draw(handout) }
+  key_page = Page { file_name: "{name}-key.svg", svg: key.draw(handout) }
+  save_pages(options.folder.path(), puzzles, key_page)
+  io.write_stdout("Saved {puzzles.file_name}\nSaved {key_page.file_name}\n" + handout.answers())
 }
 
 fn main() -> u8 {

@@ -1,4 +1,6 @@
 // These tests run the real main on a simulated machine.
+import file_details
+import system { FakeDisk }
 import server/scenarios { CommandResult, main_host, read_file, run_command, write_file }
 import ./samples { house_text, ringed_triangles_text }
 
@@ -320,6 +322,23 @@ test "a disk with room for just one page leaves both old ones" with scenarios {
     expect ran.exit_code == 1 and ran.stdout == "" and ran.stderr.contains("own-house-key.svg")
     expect paths.all(path => read_file(path) == "old")
   })
+}
+
+test "pages keep their permissions, and a read-only one stops both from being replaced"
+    with Fs, Disk, FileInfo, FileControl = FakeDisk.new() {
+  pages = [Page { file_name: "puzzles", svg: "new" }, Page { file_name: "key", svg: "new" }]
+  for page in pages { Fs.files["sheets/{page.file_name}"] = copy "old".bytes }
+  file_details.chmod("sheets/key", 0o444)
+  expect save_pages("sheets", pages[0], pages[1]) fails io.Error { reason: :denied, .. }
+  expect io.read_text("sheets/puzzles") == "old" and io.read_text("sheets/key") == "old"
+
+  // The folder needn't be readable, as one for handing in work isn't.
+  file_details.chmod("sheets/key", 0o640)
+  file_details.chmod("sheets", 0o300)
+  save_pages("sheets", pages[0], pages[1])
+  expect io.read_text("sheets/puzzles") == "new" and io.read_text("sheets/key") == "new"
+  expect file_details.metadata("sheets/key", follow: false) is some(saved)
+    and saved.mode & 0o777 == 0o640
 }
 
 test "--figures with a level or a seed is a wrong command line" with scenarios {
