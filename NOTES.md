@@ -1,5 +1,11 @@
 # Notes
 
+## Open question
+
+What if my line just misses a point that's beyond 1000, as a large circle's or `regular` shape's can
+be? Rule 16 gives me a point to copy, but I may not type that one. For now I'm given it as it is,
+and I use the other point, or move or shrink my figure.
+
 ## Rules that must always hold
 
 1. The key goes over every line exactly once, and no stroke jumps.
@@ -77,8 +83,7 @@
 - Points are the same only if they're within a millionth of a millimeter on the page. So a line to
   `4.33,-2.5` misses a corner that's at 4.330127…, and is refused.
 - A near miss is named ahead of any other fault in its figure, except a circle that's too small. A
-  gap of exactly 1 mm isn't one. Its points are given to a hundred-millionth of a millimeter, even
-  if one is beyond the 1000 that I may type.
+  gap of exactly 1 mm isn't one. Its points are given to a hundred-millionth of a millimeter.
 - Only one near miss is named at a time. A line's end and the corner that it was aimed at come
   before the crossings that it makes on the way.
 - A number may have a sign and any number of decimal places, but no exponent.
