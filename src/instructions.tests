@@ -15,6 +15,11 @@ test "blank lines, comments, tabs and Windows' line ends are ignored" {
   expect sizes("# figure\n\n") == []
 }
 
+test "a no-break space, or a byte order mark in mid-file, is refused with its line" {
+  unseen = each("line\u{a0}0,0 1,0", "line 0,0 1,0\u{a0}", "\u{feff}figure")
+  expect sizes("figure\ncircle 0,0 1,0\n{unseen}\ncircle 0,0 2,0") fails BadLine { number: 3, .. }
+}
+
 table Break           | text: Str {
   line_feed           | "\n"
   windows             | "\r\n"

@@ -34,6 +34,11 @@ test "so are exactly 4 mm between lines, and a radius of 2 mm" {
   expect outcome_of("polygon 0,0 54,0 27,27\ncircle 27,28.9999 27,27").contains("2 mm")
 }
 
+test "each stretch between junctions is its own line, so a crossing can be too near a side" {
+  expect outcome_of(square + "line 22,0 54,24\nline 32,0 0,24")
+    .starts_with("1a: two lines are too close near 27,3.75.")
+}
+
 test "a figure that breaks a rule is refused, with its place, the rule and the spot" {
   (shapes, expected) = each(
     (square + "line 20,0 20,53", "there's a loose end at 20,53."),
@@ -98,6 +103,11 @@ test "an end that's within the tolerance of a corner, but crosses a side, misses
 test "so does the end of a line that repeats a side, and goes a hair past the corner" {
   message = outcome_of("regular 8 0,0 1,3\nline 2.828427,1.414214 3,-1")
   expect message.contains(" 2.828427,1.414214 ") and message.contains(" 2.828427125,1.414213562 ")
+}
+
+test "a missed point that's beyond 1000 is given as it is" {
+  expect outcome_of("circle 0,0 1000,100\nline 1000,-100 0,1000")
+    .starts_with("1a: 0,1000 just misses 0,1004.9875621 by")
 }
 
 fn grid(columns: Int, rows: Int) -> Text {

@@ -165,6 +165,21 @@ test "her figures may be exactly at the limits, and need six strokes" with scena
   })
 }
 
+test "a file may have a byte order mark, tabs, bare points and dots in its name" with scenarios {
+  text = "\u{feff}figure\t# a corner 4 mm from a line\npolygon .0,0\t+54,0 54.,20 27,4 0,20\n"
+    + "figure  # a radius of 2 mm\npolygon 0,0 54,0 27,27\ncircle 27,29 27,27\n"
+  stdout = """
+    Saved own-at.limits-puzzles.svg
+    Saved own-at.limits-key.svg
+    1a  1 stroke, 0 odd junctions
+    1b  1 stroke, 0 odd junctions
+
+    """
+  with_tool(() => {
+    expect run_figures("week.2/at.limits.txt", text) == CommandResult { exit_code: 0, stdout }
+  })
+}
+
 test "figures that only come near to a fault are saved" with scenarios {
   text = """
     figure  # split beside a corner
