@@ -2,11 +2,9 @@
 // can't be, so this goes through sets of pieces in order, and not at random. Only the finished
 // look-alike has to keep the rules, so it can lose both sides of a roof.
 import ./congruence { is_same_in_square }
-import ./figure { Figure }
-import ./geometry { Curve, are_traceable, distance }
-import ./ink
+import ./figure { Figure, is_fit_to_print, min_odd_gap }
+import ./geometry { Curve, distance }
 import ./pieces { Piece, Stock, cuts, runs_along }
-import ./variation { has_room_for_marks, min_odd_gap }
 
 const max_pieces = 3
 
@@ -29,7 +27,7 @@ pub fn look_alike(base: Figure, odd_count: Int, taken: [Figure]) -> Figure? {
 }
 
 pub spec fn is_wanted(figure: Figure, odd_count: Int) -> Bool {
-  figure.odd_count() == odd_count and has_room_for_marks(figure) and are_traceable(figure.curves)
+  figure.odd_count() == odd_count and is_fit_to_print(figure)
 }
 
 // `odd` has the base's odd junctions, and `odd_count` is how many the look-alike should have.
@@ -122,7 +120,7 @@ fn Search.finished(self, chosen: [Piece]) -> Figure? {
     }
   }
 
-  figure = ink.figure_of(curves) catch _ { return none }
+  figure = Figure.of_own(curves) catch _ { return none }
   is_new = not @taken.any(other => is_same_in_square(other, figure))
   if figure.odd_count() == @odd_count and is_new { figure } else { none }
 }

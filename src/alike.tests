@@ -1,5 +1,6 @@
 import vectors { vec2 }
 import ./geometry { polygon }
+import ./ink
 import ./samples { house_shapes, ring, rule, square }
 
 // The lines of `one` that `other` lacks, each as long as it goes on.
@@ -26,22 +27,22 @@ fn envelope() -> List<Curve> {
 }
 
 test "it takes a piece for every two odd junctions, and no more than three" {
-  house = ink.figure_of(house_shapes())
+  house = Figure.of_own(house_shapes())
   pieces = each(1, 2, 3)
   (added, removed) = changes(house, 2 + 2 * pieces)
   expect added + removed == pieces
   expect look_alike(house, 10, []) is none
 }
 
-test "a piece may be long" { expect changes(ink.figure_of(envelope()), 2) == (0, 1) }
+test "a piece may be long" { expect changes(Figure.of_own(envelope()), 2) == (0, 1) }
 
 test "a figure with no junction, or no corner, has look-alikes too" {
-  base = ink.figure_of(each(square(0.0, 0.0, 54.0), [ring(0.0, 0.0, 27.0)]))
+  base = Figure.of_own(each(square(0.0, 0.0, 54.0), [ring(0.0, 0.0, 27.0)]))
   expect changes(base, 4) == (2, 0) and changes(base, 6) == (3, 0)
 }
 
 test "each look-alike is new" {
-  house = ink.figure_of(house_shapes())
+  house = Figure.of_own(house_shapes())
   var taken = List<Figure>()
   for _ in 0..8 {
     figure = found(house, 4, taken)
@@ -52,5 +53,5 @@ test "each look-alike is new" {
 
 test "a figure that's too small for another piece has none" {
   strip = polygon([vec2(0.0, 0.0), vec2(12.0, 0.0), vec2(12.0, 6.0), vec2(0.0, 6.0)])
-  expect look_alike(ink.figure_of(strip), 4, []) is none
+  expect look_alike(Figure.of_own(strip), 4, []) is none
 }

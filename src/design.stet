@@ -3,12 +3,9 @@
 import random { Rng }
 import vectors { vec2 }
 import ./arrangement { arrange }
-import ./figure { Figure }
+import ./figure { Figure, figure_width }
 import ./geometry { Point, is_same_point }
 import ./shapes { Kind, Shape, Symmetry, all_curves, fitted }
-
-// Every design fills a square of this width, whose center is (0, 0).
-pub const figure_width = 54.0
 
 // How many shapes are tried on a design before it's given up.
 const max_tries = 40

@@ -103,3 +103,33 @@ test "nor can the circles that curl away fastest, on either side of 2 mm" {
   radius = F64(each(150..250)) / 100.0
   expect not can_graze(radius, radius) and not can_graze(radius, 2.0)
 }
+
+test "a point where a line just goes on is no corner" {
+  shapes = square(0.0, 0.0, 40.0) + [rule(1.0, 0.0, 2.0, 0.0)]
+  expect Figure.of(shapes) fails Flaw.crowded_points(_, _)
+  expect Figure.of_own(shapes).points.size == 4
+}
+
+test "a dot or a speck is never just left out" {
+  size = each(0.0, 1e-12, 1e-7, 1e-3)
+  (x, y) = each((20.0, 20.0), (60.0, 60.0))
+  expect Figure.of_own(square(0.0, 0.0, 40.0) + [rule(x, y, x + size, y)]) fails Flaw.loose_end(_)
+  expect Figure.of_own(square(0.0, 0.0, 40.0) + [ring(0.0, y, size)]) fails Flaw.speck(_)
+}
+
+test "odd junctions have to be 9 mm apart" {
+  barred = square(0.0, 0.0, 40.0) + [rule(10.0, 0.0, 10.0, 40.0)]
+  expect Figure.of_own(barred + [rule(19.0, 0.0, 19.0, 40.0)]).odd_count() == 4
+  expect Figure.of_own(barred + [rule(18.99, 0.0, 18.99, 40.0)]) fails Flaw.crowded_marks(_, _)
+}
+
+// A circle on a diagonal, whose nearest point to the square's top is between all the samples.
+fn bead(gap: F64) -> List<Curve> {
+  square(0.0, 0.0, 40.0) + [rule(0.0, 0.0, 40.0, 40.0), ring(15.5, 15.5, 15.5 - gap)]
+}
+
+test "a line stays 4 mm from a circle all along" {
+  expect Figure.of_own(bead(4.0001)).odd_count() == 2
+  expect Figure.of(bead(3.9999)).odd_count() == 2
+  expect Figure.of_own(bead(3.9999)) fails Flaw.crowded_lines(_)
+}

@@ -1,33 +1,11 @@
 // Finds the lines that a reader sees, however they were split, ordered or repeated.
-import ./figure { Figure, Flaw, is_speck }
-import ./geometry { Arc, Curve, Point, Segment, are_traceable, distance, segment, tolerance }
-import ./variation { crowded_marks, has_room_for_marks }
+import ./geometry { Arc, Curve, Point, Segment, distance, segment, tolerance }
 
 // The parts of one line differ from it by far less than this.
 const rounding = 1e-9
 
 // A part this long strays by more than `rounding` from any other line that it meets at a corner.
 const tiny_length = 0.01
-
-// Returns the figure that the shapes' ink makes, or fails with a `Flaw` if that breaks any rule.
-pub fn figure_of(shapes: [Curve]) -> Figure {
-  claim if succeeds { has_room_for_marks(result) and are_traceable(result.curves) }
-
-  lines = merged(shapes)
-
-  // These come first, since they may be too small to be arranged.
-  for line in lines {
-    match line {
-      :arc(arc) => if is_speck(line) { fail Flaw.speck(arc.center) }
-      :segment(dot) => if line.length() < tolerance { fail Flaw.loose_end(dot.from) }
-    }
-  }
-
-  figure = Figure.of(lines)
-  if figure.narrow_gap() is some(spot) { fail Flaw.crowded_lines(spot) }
-  if crowded_marks(figure) is some((one, other)) { fail Flaw.crowded_marks(one, other) }
-  figure
-}
 
 // Returns each stretch of ink once, as long as it goes on, and in an order that depends only on
 // where it is. Arcs have to run clockwise, and mustn't overlap unless they're whole circles.

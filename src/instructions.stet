@@ -1,12 +1,12 @@
 // Reads the teacher's file, which has one instruction per line.
 import decimal { Unbounded }
+import ./figure { max_strokes }
 import ./handout { label }
 import ./shapes { Kind, Sides }
 import ./sketch { GivenShape, Position, Sketch }
 
 const max_places = 9
 const max_coordinate = 1000
-pub const max_strokes = 6
 
 // The most circles and straight sides that one figure may be given.
 const max_curves = 100

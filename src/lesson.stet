@@ -2,16 +2,16 @@
 import ./alike { look_alike }
 import ./congruence { is_same_in_square }
 import ./cover { fewest_strokes }
-import ./figure { Figure, Flaw, max_lines_meeting, min_line_gap, min_point_gap, min_radius }
-import ./geometry { are_traceable }
+import ./figure {
+  Figure, Flaw, is_fit_to_print, max_lines_meeting, max_strokes, min_line_gap, min_odd_gap,
+  min_point_gap, min_radius,
+}
 import ./handout { Handout, label }
-import ./ink
-import ./instructions { Entry, Strokes, max_strokes, read_entries }
+import ./instructions { Entry, Strokes, read_entries }
 import ./miss { miss_reach, near_miss }
 import ./puzzle { Puzzle }
 import ./sheet { Sheet }
 import ./sketch { Sketch }
-import ./variation { has_room_for_marks, min_odd_gap }
 
 // A `Figure` keeps the other rules for a figure, and a `Puzzle` has the fewest strokes.
 pub type Lesson { pub readonly puzzles: List<Puzzle> }
@@ -23,10 +23,6 @@ pub type Lesson { pub readonly puzzles: List<Puzzle> }
       not is_same_in_square(@puzzles[earlier].figure, puzzle.figure)
     }
   }
-
-spec fn is_fit_to_print(figure: Figure) -> Bool {
-  figure.odd_count() / 2 <= 6 and has_room_for_marks(figure) and are_traceable(figure.curves)
-}
 
 // A look-alike needs the strokes that she asked for, and has two odd junctions for each.
 spec fn is_as_asked(puzzle: Puzzle, entry: Entry) -> Bool {
@@ -141,16 +137,7 @@ fn place_of(figure: Figure, puzzles: [Puzzle]) -> Size? {
 fn given_figure(place: Size, sketch: Sketch) -> Figure {
   claim if succeeds { is_fit_to_print(result) }
 
-  figure = ink.figure_of(sketch.curves) catch flaw { fail refusal_at(place, advice(flaw, sketch)) }
-  strokes = figure.odd_count() / 2
-  if strokes > max_strokes {
-    fail refusal_at(
-      place,
-      "it needs {strokes} strokes, and a figure may need at most {max_strokes}",
-    )
-  }
-
-  figure
+  Figure.of_own(sketch.curves) catch flaw { fail refusal_at(place, advice(flaw, sketch)) }
 }
 
 fn alike_figure(place: Size, original: Figure, strokes: Strokes, taken: [Figure]) -> Figure {
@@ -175,9 +162,9 @@ fn refusal_at(place: Size, advice: Str) -> Refusal {
 }
 
 fn advice(flaw: Flaw, sketch: Sketch) -> Text {
-  // A speck's points are all near each other, however well it's placed. No full stop follows a
-  // point that she may copy.
-  if flaw is not :speck(_) and near_miss(sketch.curves) is some(miss) {
+  // A speck's points are all near each other, however well it's placed, and a figure with too many
+  // strokes has kept every other rule. No full stop follows a point that she may copy.
+  if flaw is not :speck(_) | :too_many_strokes(_) and near_miss(sketch.curves) is some(miss) {
     return "{sketch.pinpoint(miss.from)} just misses {sketch.pinpoint(miss.to)} by under "
       + "{miss_reach} mm on the page. To make the lines meet, use the same point for both"
   }
@@ -203,6 +190,9 @@ fn advice(flaw: Flaw, sketch: Sketch) -> Text {
     :speck(center) => {
       "the circle around {sketch.locate(center)} is too small to trace. "
         + "Its radius has to be {min_radius} mm or more on the page"
+    }
+    :too_many_strokes(strokes) => {
+      "it needs {strokes} strokes, and a figure may need at most {max_strokes}"
     }
   }
 }

@@ -2,10 +2,10 @@
 import random { Rng }
 import ./congruence { is_same_figure }
 import ./design { try_design }
-import ./figure { Figure }
+import ./figure { Figure, has_room_for_marks }
 import ./handout { Handout }
 import ./puzzle { Puzzle }
-import ./variation { has_room_for_marks, look_alikes }
+import ./variation { look_alikes }
 
 // The first row's design has at least `min_lines` lines. Each row has a range of `row_range` sizes,
 // above those of the row before.

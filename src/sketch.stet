@@ -2,7 +2,7 @@
 import big { Integer }
 import decimal { Unbounded }
 import vectors { vec2 }
-import ./design { figure_width }
+import ./figure { figure_width }
 import ./geometry { Curve, Point, tolerance }
 import ./shapes { Fit, Kind, Shape, all_curves }
 

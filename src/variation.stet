@@ -4,13 +4,10 @@
 // two more odd ones, and a piece between two odd points makes two fewer, whether it's added or
 // removed. So the harder figure needn't have more lines, though it more often does.
 import random { Rng }
-import ./figure { Figure }
-import ./geometry { Curve, Point, distance, segment }
+import ./figure { Figure, crowded_marks, has_room_for_marks }
+import ./geometry { Curve, Point, segment }
 
 pub const max_piece_length = 22.0
-
-// The key puts a ring and a number at each odd junction, and those need more room than a junction.
-pub const min_odd_gap = 9.0
 
 type Change = add(Curve) | remove(Size)
 
@@ -33,32 +30,6 @@ pub fn look_alikes(base: Figure, fewest: Size, most: Size, edit rng: Rng) -> Lis
   }
 
   chain.filter(figure => fewest <= figure.odd_count() <= most)
-}
-
-// The distance is spelled out, so that this doesn't depend on the code that it judges.
-pub spec fn has_room_for_marks(figure: Figure) -> Bool {
-  odd = figure.network.odd_points()
-  every one in odd {
-    every other in odd {
-      if one != other { (figure.points[one] - figure.points[other]).length() >= 9.0 }
-    }
-  }
-}
-
-// Returns two odd junctions that are too close, if there are any.
-pub fn crowded_marks(figure: Figure) -> (Point, Point)? {
-  claim (result is none) == has_room_for_marks(figure)
-
-  odd = figure.network.odd_points()
-  for one in odd {
-    for other in odd {
-      if one != other and not distance(figure.points[one], figure.points[other]) >= min_odd_gap {
-        return (figure.points[one], figure.points[other])
-      }
-    }
-  }
-
-  none
 }
 
 // Changes one piece whose ends are both odd, or both even.

@@ -1,4 +1,5 @@
 import random
+import ./geometry { distance }
 import ./samples { house_shapes, ring, rule, square }
 
 // Nine squares in a block. It has eight odd junctions around its edge.
