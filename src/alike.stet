@@ -1,7 +1,7 @@
 // Finds a look-alike of a teacher's figure. A design that has none is dropped for another, but hers
 // can't be, so this goes through sets of pieces in order, and not at random. Only the finished
 // look-alike has to keep the rules, so it can lose both sides of a roof.
-import ./congruence { is_same_in_square }
+import ./congruence { is_same_on_own_sheet }
 import ./figure { Figure, is_fit_to_print, min_odd_gap }
 import ./geometry { Curve, distance }
 import ./pieces { Piece, Stock, cuts, runs_along }
@@ -121,6 +121,6 @@ fn Search.finished(self, chosen: [Piece]) -> Figure? {
   }
 
   figure = Figure.of_own(curves) catch _ { return none }
-  is_new = not @taken.any(other => is_same_in_square(other, figure))
+  is_new = not @taken.any(other => is_same_on_own_sheet(other, figure))
   if figure.odd_count() == @odd_count and is_new { figure } else { none }
 }

@@ -46,7 +46,7 @@ test "each look-alike is new" {
   var taken = List<Figure>()
   for _ in 0..8 {
     figure = found(house, 4, taken)
-    expect not taken.any(other => is_same_in_square(other, figure))
+    expect not taken.any(other => is_same_on_own_sheet(other, figure))
     taken.push(figure)
   }
 }

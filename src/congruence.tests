@@ -1,5 +1,5 @@
 import random { Rng }
-import ./geometry { Arc, Curve, polygon, segment }
+import ./geometry { Arc, Curve, polar, polygon, segment }
 import ./samples { ring, rule, square }
 
 // In degrees and millimeters.
@@ -40,15 +40,15 @@ test "a figure is the same however it's moved, turned, mirrored or cut" (move: M
     one = Figure.of(shapes)
     other = move.of(cut_again(shapes).reversed())
     expect other.curves.size > one.curves.size
-    expect is_same_figure(one, other) and is_same_figure(other, one)
+    expect is_same_on_seed_sheet(one, other) and is_same_on_seed_sheet(other, one)
   }
 }
 
 test "a difference counts unless it's hidden in the width of a line" (move: Move) {
   one = Figure.of(lopsided(10.0, 25.0))
-  expect is_same_figure(one, move.of(lopsided(10.2, 25.0)))
-  expect not is_same_figure(one, move.of(lopsided(10.5, 25.0)))
-  expect not is_same_figure(one, move.of(lopsided(10.0, 26.0)))
+  expect is_same_on_seed_sheet(one, move.of(lopsided(10.2, 25.0)))
+  expect not is_same_on_seed_sheet(one, move.of(lopsided(10.5, 25.0)))
+  expect not is_same_on_seed_sheet(one, move.of(lopsided(10.0, 26.0)))
 }
 
 test "a figure isn't the same as a larger copy, or as one with more ink around the same center" {
@@ -56,15 +56,16 @@ test "a figure isn't the same as a larger copy, or as one with more ink around t
   diamond = polygon([vec2(20.0, 0.0), vec2(0.0, 20.0), vec2(-20.0, 0.0), vec2(0.0, -20.0)])
   other = Figure.of(each(square(-21.0, -21.0, 42.0), plain + diamond))
   expect other.odd_count() == 0
-  expect not is_same_figure(Figure.of(plain), other) and not is_same_figure(other, Figure.of(plain))
+  expect not is_same_on_seed_sheet(Figure.of(plain), other)
+    and not is_same_on_seed_sheet(other, Figure.of(plain))
 }
 
 test "the same piece in another place makes another figure, unless symmetry carries it there" {
   crossed = square(0.0, 0.0, 40.0) + [rule(20.0, 0.0, 20.0, 40.0)]
   one = Figure.of(crossed + [rule(0.0, 10.0, 20.0, 10.0)])
-  expect is_same_figure(one, Figure.of(crossed + [rule(20.0, 30.0, 40.0, 30.0)]))
-  expect not is_same_figure(one, Figure.of(crossed + [rule(10.0, 0.0, 10.0, 40.0)]))
-  expect not is_same_figure(one, Figure.of(crossed + [rule(0.0, 20.0, 20.0, 20.0)]))
+  expect is_same_on_seed_sheet(one, Figure.of(crossed + [rule(20.0, 30.0, 40.0, 30.0)]))
+  expect not is_same_on_seed_sheet(one, Figure.of(crossed + [rule(10.0, 0.0, 10.0, 40.0)]))
+  expect not is_same_on_seed_sheet(one, Figure.of(crossed + [rule(0.0, 20.0, 20.0, 20.0)]))
 }
 
 fn box(width: F64, height: F64) -> Figure {
@@ -73,9 +74,9 @@ fn box(width: F64, height: F64) -> Figure {
 }
 
 test "figures in their squares are the same until a line is 0.35 mm out" {
-  expect is_same_in_square(box(54.0, 30.0), each(box(54.0, 30.68), box(30.68, 54.0)))
-  expect not is_same_in_square(box(54.0, 30.0), each(box(54.0, 30.72), box(30.72, 54.0)))
-  expect is_same_in_square(box(40.0, 40.0), Figure.of(square(-13.0, -27.0, 40.0)))
+  expect is_same_on_own_sheet(box(54.0, 30.0), each(box(54.0, 30.68), box(30.68, 54.0)))
+  expect not is_same_on_own_sheet(box(54.0, 30.0), each(box(54.0, 30.72), box(30.72, 54.0)))
+  expect is_same_on_own_sheet(box(40.0, 40.0), Figure.of(square(-13.0, -27.0, 40.0)))
 }
 
 // A ring with a bent chord, or a quadrilateral with a diagonal. Each point is `out` from its place,
@@ -98,15 +99,25 @@ test "a copy with no point over 0.3 mm out is found at any angle" (move: Move, s
   angles = [0.0, 1.3 + 0.5 * rng.float(), 2.9 + 0.5 * rng.float(), 4.5 + 0.5 * rng.float()]
   one = Figure.of(shaky(has_ring, angles, 0.0, edit rng))
   other = move.of(shaky(has_ring, angles, 0.3, edit rng))
-  expect is_same_in_square(one, other) and is_same_in_square(other, one)
+  expect is_same_on_own_sheet(one, other) and is_same_on_own_sheet(other, one)
 }
 
 // Each side is out by half of the difference, and no other way of holding them does better.
 test "at any angle, 0.3 mm out all round is the same, and over 0.35 mm isn't" (move: Move) {
-  expect is_same_in_square(box(54.0, 30.0), move.of(box(54.0, 30.6).curves))
-  expect not is_same_in_square(box(54.0, 30.0), move.of(box(54.0, 30.71).curves))
+  expect is_same_on_own_sheet(box(54.0, 30.0), move.of(box(54.0, 30.6).curves))
+  expect not is_same_on_own_sheet(box(54.0, 30.0), move.of(box(54.0, 30.71).curves))
 
   one = Figure.of(lopsided(10.0, 25.0))
-  expect is_same_in_square(one, move.of(lopsided(10.0, 25.6)))
-  expect not is_same_in_square(one, move.of(lopsided(10.0, 25.8)))
+  expect is_same_on_own_sheet(one, move.of(lopsided(10.0, 25.6)))
+  expect not is_same_on_own_sheet(one, move.of(lopsided(10.0, 25.8)))
+}
+
+test "from 0.3 to 0.35 mm out, each quick try finds a copy that the other two ways miss" {
+  (short, tall) = (box(54.0, 30.0), box(54.0, 30.68))
+  expect is_same_on_own_sheet(short, tall)
+  expect not fit_point_on_point(short, tall) and not fit_at_any_angle(short, tall)
+
+  (small, large) = (Figure.of([ring(0.0, 0.0, 20.0)]), Figure.of([ring(3.0, 4.0, 20.34)]))
+  expect is_same_on_own_sheet(small, large)
+  expect not fit_square_on_square(small, large) and not fit_at_any_angle(small, large)
 }

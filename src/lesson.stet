@@ -1,6 +1,6 @@
 // Makes a sheet of the teacher's own figures, or tells her what to mend.
 import ./alike { look_alike }
-import ./congruence { is_same_in_square }
+import ./congruence { is_same_on_own_sheet }
 import ./cover { fewest_strokes }
 import ./figure {
   Figure, Flaw, is_fit_to_print, max_lines_meeting, max_strokes, min_line_gap, min_odd_gap,
@@ -20,7 +20,7 @@ pub type Lesson { pub readonly puzzles: List<Puzzle> }
   // No figure is there twice.
   claim every place, puzzle in @puzzles {
     every earlier in 0..place {
-      not is_same_in_square(@puzzles[earlier].figure, puzzle.figure)
+      not is_same_on_own_sheet(@puzzles[earlier].figure, puzzle.figure)
     }
   }
 
@@ -107,7 +107,7 @@ pub fn Lesson.filled_from(self, sheet: Sheet) -> Lesson {
   claim if fails {
     any place in @puzzles.size..9 {
       any earlier in 0..place {
-        is_same_in_square(due_at(earlier, self, sheet).figure, due_at(place, self, sheet).figure)
+        is_same_on_own_sheet(due_at(earlier, self, sheet).figure, due_at(place, self, sheet).figure)
       }
     }
   }
@@ -131,7 +131,7 @@ pub fn Lesson.handout(self, name: [Text]) -> Handout {
 }
 
 fn place_of(figure: Figure, puzzles: [Puzzle]) -> Size? {
-  puzzles.find_where(puzzle => is_same_in_square(puzzle.figure, figure))
+  puzzles.find_where(puzzle => is_same_on_own_sheet(puzzle.figure, figure))
 }
 
 fn given_figure(place: Size, sketch: Sketch) -> Figure {

@@ -140,8 +140,8 @@ test "a look-alike repeats no figure, even a later one" {
   })
 
   puzzles = Lesson.read("figure\n{square}alike 2\nfigure\n{drawn.join("")}").puzzles
-  expect is_same_in_square(puzzles[2].figure, first)
-  expect not is_same_in_square(puzzles[1].figure, first)
+  expect is_same_on_own_sheet(puzzles[2].figure, first)
+  expect not is_same_on_own_sheet(puzzles[1].figure, first)
 }
 
 test "an alike is refused if its figure needs that many strokes, or if none is found" {

@@ -1,6 +1,6 @@
 // Chooses the puzzles for one page: three rows of three look-alikes.
 import random { Rng }
-import ./congruence { is_same_figure }
+import ./congruence { is_same_on_seed_sheet }
 import ./design { try_design }
 import ./figure { Figure, has_room_for_marks }
 import ./handout { Handout }
@@ -68,7 +68,7 @@ spec fn is_traceable(row: Row) -> Bool {
 
 spec fn has_nothing_of(row: Row, other: Row) -> Bool {
   every puzzle in row.puzzles {
-    every each in other.puzzles { not is_same_figure(puzzle.figure, each.figure) }
+    every each in other.puzzles { not is_same_on_seed_sheet(puzzle.figure, each.figure) }
   }
 }
 
@@ -149,7 +149,9 @@ fn is_faulty(row: Row, above: [Row]) -> Bool {
 fn repeats(row: Row, other: Row) -> Bool {
   claim result == not has_nothing_of(row, other)
 
-  row.puzzles.any(puzzle => other.puzzles.any(each => is_same_figure(puzzle.figure, each.figure)))
+  row.puzzles.any(
+    puzzle => other.puzzles.any(each => is_same_on_seed_sheet(puzzle.figure, each.figure))
+  )
 }
 
 spec fn has_answers_of(row: Row, draft: Row) -> Bool {
