@@ -1,15 +1,13 @@
-// Makes a sheet of the teacher's own figures, or tells her what to mend.
+// Makes a sheet of the teacher's own figures, or decides why it's refused.
 import ./alike { look_alike }
 import ./congruence { is_same_on_own_sheet }
 import ./cover { fewest_strokes }
-import ./figure {
-  Figure, Flaw, is_fit_to_print, max_lines_meeting, max_strokes, min_line_gap, min_odd_gap,
-  min_point_gap, min_radius,
-}
-import ./handout { Handout, label }
+import ./figure { Figure, Flaw, is_fit_to_print }
+import ./handout { Handout }
 import ./instructions { Entry, Strokes, read_entries }
-import ./miss { miss_reach, near_miss }
+import ./miss { near_miss }
 import ./puzzle { Puzzle }
+import ./refusal { Refusal }
 import ./sheet { Sheet }
 import ./sketch { Sketch }
 
@@ -31,15 +29,9 @@ spec fn is_as_asked(puzzle: Puzzle, entry: Entry) -> Bool {
   }
 }
 
-// The message says where the fault is, and what to mend.
-pub data Refusal { message: Text }
-
 pub fn Lesson.read(text: Str) -> Lesson {
-  entries = read_entries(text) catch bad {
-    fail Refusal { message: "line {bad.number}: {bad.advice}" }
-  }
-
-  if entries.is_empty() { fail Refusal { message: "there's no `figure` in it" } }
+  entries = read_entries(text) catch bad { fail Refusal.bad_line(bad) }
+  if entries.is_empty() { fail Refusal.no_figure() }
   Lesson.make(entries)
 }
 
@@ -75,11 +67,7 @@ fn Lesson.make(entries: [Entry]) -> Lesson {
       }
     }
 
-    if place_of(figure, puzzles) is some(earlier) {
-      both = "{label(earlier)} and {label(place)}"
-      fail Refusal { message: "{both} are the same figure once they're scaled, so change one" }
-    }
-
+    if place_of(figure, puzzles) is some(earlier) { fail Refusal.repeat(earlier, place) }
     puzzles.push(Puzzle.solve(figure))
   }
 
@@ -115,11 +103,7 @@ pub fn Lesson.filled_from(self, sheet: Sheet) -> Lesson {
   puzzles = @puzzles + sheet.puzzles()[@puzzles.size..]
   for place, puzzle in puzzles {
     if place_of(puzzle.figure, puzzles[..place]) is some(earlier) {
-      fail Refusal {
-        message: "{label(earlier)} and {label(place)} would be the same figure, since "
-          + "{label(place)} is filled from {sheet.name().join(" ")}. "
-          + "Choose another seed, or change your figure",
-      }
+      fail Refusal.repeat_by_fill(earlier, place, sheet.name())
     }
   }
 
@@ -137,7 +121,21 @@ fn place_of(figure: Figure, puzzles: [Puzzle]) -> Size? {
 fn given_figure(place: Size, sketch: Sketch) -> Figure {
   claim if succeeds { is_fit_to_print(result) }
 
-  Figure.of_own(sketch.curves) catch flaw { fail refusal_at(place, advice(flaw, sketch)) }
+  Figure.of_own(sketch.curves) catch flaw { fail refusal_for(place, flaw, sketch) }
+}
+
+// If her lines nearly meet, that's likely to be the cause of the flaw, so it's named instead.
+fn refusal_for(place: Size, flaw: Flaw, sketch: Sketch) -> Refusal {
+  miss = match flaw {
+    :speck(_) => none             // Its points are all near each other, however well it's placed.
+    :too_many_strokes(_) => none  // It has kept every other rule, so its lines do meet.
+    else => near_miss(sketch.curves)
+  }
+
+  match miss {
+    some(found) => Refusal.near_miss(place, found, sketch)
+    none => Refusal.broken_rule(place, flaw, sketch)
+  }
 }
 
 fn alike_figure(place: Size, original: Figure, strokes: Strokes, taken: [Figure]) -> Figure {
@@ -145,54 +143,8 @@ fn alike_figure(place: Size, original: Figure, strokes: Strokes, taken: [Figure]
     is_fit_to_print(result) and result.odd_count() == 2 * strokes
   }
 
-  needs = "needs {strokes.with_noun("stroke", "strokes")}"
-  if fewest_strokes(original.network) == strokes {
-    fail refusal_at(place, "its figure already {needs}, so ask for another number")
-  }
-
-  look_alike(original, 2 * strokes, taken) else fail refusal_at(
-    place,
-    "no new look-alike was found that {needs} and keeps the rules. Try a number nearer to its "
-      + "figure's {fewest_strokes(original.network)}, or leave more room in the figure",
-  )
-}
-
-fn refusal_at(place: Size, advice: Str) -> Refusal {
-  Refusal { message: "{label(place)}: {advice}" }
-}
-
-fn advice(flaw: Flaw, sketch: Sketch) -> Text {
-  // A speck's points are all near each other, however well it's placed, and a figure with too many
-  // strokes has kept every other rule. No full stop follows a point that she may copy.
-  if flaw is not :speck(_) | :too_many_strokes(_) and near_miss(sketch.curves) is some(miss) {
-    return "{sketch.pinpoint(miss.from)} just misses {sketch.pinpoint(miss.to)} by under "
-      + "{miss_reach} mm on the page. To make the lines meet, use the same point for both"
-  }
-
-  match flaw {
-    :loose_end(end) => "there's a loose end at {sketch.locate(end)}. A line has to end on another"
-    :not_connected => "it's in separate parts. A figure has to be connected, all in one piece"
-    :crowded_points(one, other) => {
-      "the junctions or corners at {sketch.locate(one)} and {sketch.locate(other)} are too close. "
-        + "They have to be {min_point_gap} mm apart on the page"
-    }
-    :crowded_marks(one, other) => {
-      "the odd junctions at {sketch.locate(one)} and {sketch.locate(other)} are too close. "
-        + "They have to be {min_odd_gap} mm apart on the page"
-    }
-    :busy_junction(junction) => {
-      "too many lines meet at {sketch.locate(junction)}. At most {max_lines_meeting} may"
-    }
-    :crowded_lines(spot) => {
-      "two lines are too close near {sketch.locate(spot)}. They have to stay {min_line_gap} mm "
-        + "apart on the page, or meet at an angle of about 26 degrees or more, without grazing"
-    }
-    :speck(center) => {
-      "the circle around {sketch.locate(center)} is too small to trace. "
-        + "Its radius has to be {min_radius} mm or more on the page"
-    }
-    :too_many_strokes(strokes) => {
-      "it needs {strokes} strokes, and a figure may need at most {max_strokes}"
-    }
-  }
+  original_strokes = fewest_strokes(original.network)
+  if original_strokes == strokes { fail Refusal.same_strokes(place, strokes) }
+  look_alike(original, 2 * strokes, taken)
+    else fail Refusal.no_look_alike(place, strokes, original_strokes)
 }

@@ -6,7 +6,8 @@ import io
 import system { Disk }
 import ./handout { Handout }
 import ./key
-import ./lesson { Lesson, Refusal }
+import ./lesson { Lesson }
+import ./refusal { Refusal }
 import ./sheet { Level, Sheet }
 import ./worksheet
 
