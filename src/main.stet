@@ -1,13 +1,13 @@
 // strokes FOLDER [--level LEVEL] [--seed N]
 // strokes FOLDER --figures FILE [--fill [--level LEVEL] [--seed N]]
 import cli
-import file_changes { PendingFile, SaveOptions }
 import io
-import system { Disk }
+import system
 import ./handout { Handout }
 import ./key
 import ./lesson { Lesson }
 import ./refusal { Refusal }
+import ./saving { Page, save_pages }
 import ./sheet { Level, Sheet }
 import ./worksheet
 
@@ -33,31 +33,6 @@ Options is cli.Cli {
 
 // A random seed is kept short, since a teacher may copy it from a printed page.
 const random_seeds = 1_000_000
-
-data Page { file_name: Text, svg: Text }
-
-// Both pages are written under other names first, so most failures leave the old ones alone. Either
-// can still fail to take its name, so the old puzzles are removed before the key takes its own.
-fn save_pages(path: Path, puzzles: Page, key_page: Page) {
-  folder = io.Folder.open_to_edit(path)
-  with_draft(folder, puzzles, new_puzzles => with_draft(folder, key_page, new_key => {
-    folder.remove(puzzles.file_name)
-    new_key.commit()
-    new_puzzles.commit()
-  }))
-}
-
-fn with_draft(folder: io.Folder, page: Page, finish: fn(PendingFile) fails io.Error) {
-  options = SaveOptions { mode: 0o666 }
-  file_changes.with_uncommitted_file_in(folder, page.file_name, options, draft => {
-    if Disk.write_at(draft.file, 0, page.svg) is :failed(reason) {
-      fail folder.error(page.file_name, reason)
-    }
-
-    if Disk.sync(draft.file, false) is :failed(reason) { fail folder.error(page.file_name, reason) }
-    finish(draft)
-  })
-}
 
 // The file's name, without its folder and its last extension.
 fn stem(path: Str) -> Str {
