@@ -1,9 +1,10 @@
 // Reads the teacher's file, which has one instruction per line.
 import decimal { Unbounded }
 import ./figure { max_strokes }
+import ./grid { Position }
 import ./handout { label }
 import ./shapes { Kind, Sides }
-import ./sketch { GivenShape, Position, Sketch }
+import ./sketch { GivenShape, Sketch }
 
 const max_places = 9
 const max_coordinate = 1000

@@ -7,6 +7,14 @@ import ./ink
 // Anything that's this far away on the page was meant to be apart.
 pub const miss_reach = 1.0
 
+// An end that's within the tolerance of its goal can cross a line there, and make a point that's
+// outside it. At 26 degrees that point is a few tolerances away, so ten leave room to spare.
+const hair = 10.0 * tolerance
+
+// Such an end is itself a good part of a tolerance out, so it shows at a twentieth. A point that
+// she has copied from a refusal is within a hundredth, so it doesn't show, and isn't named again.
+const close_blur = tolerance / 20.0
+
 // `from` is a loose end, a corner or a junction. `to` is a corner or a junction, or if none is that
 // near, the nearest point of a line.
 pub data Miss { from: Point, to: Point }
@@ -14,12 +22,10 @@ pub data Miss { from: Point, to: Point }
 pub fn near_miss(shapes: [Curve]) -> Miss? {
   lines = ink.merged(shapes)
   miss = try View { lines, blur: tolerance }.miss_among(meeting_points(lines))
-  hair = 10.0 * tolerance
   if distance(miss.from, miss.to) > hair { return miss }
 
-  // An end that's barely within the tolerance of its goal can make a crossing that's barely outside
-  // it. It takes a closer look to tell the end from the goal.
-  close = View { lines, blur: tolerance / 20.0 }
+  // It takes a closer look to tell the end from its goal.
+  close = View { lines, blur: close_blur }
   points = meeting_points(lines, close.blur).filter(point => distance(point, miss.from) <= hair)
   close.miss_among(points) else miss
 }

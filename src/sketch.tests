@@ -1,3 +1,4 @@
+import decimal { Unbounded }
 import ./geometry { is_same_point }
 
 fn position(text: Str) -> Position {
