@@ -1,5 +1,5 @@
 // Makes a sheet of the teacher's own figures, or decides why it's refused.
-import ./alike { look_alike }
+import ./own_alike { own_look_alike }
 import ./congruence { is_same_on_own_sheet }
 import ./cover { fewest_strokes }
 import ./figure { Figure, Flaw, is_fit_to_print }
@@ -145,6 +145,6 @@ fn alike_figure(place: Size, original: Figure, strokes: Strokes, taken: [Figure]
 
   original_strokes = fewest_strokes(original.network)
   if original_strokes == strokes { fail Refusal.same_strokes(place, strokes) }
-  look_alike(original, 2 * strokes, taken)
+  own_look_alike(original, 2 * strokes, taken)
     else fail Refusal.no_look_alike(place, strokes, original_strokes)
 }

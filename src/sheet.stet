@@ -5,7 +5,7 @@ import ./design { try_design }
 import ./figure { Figure, has_room_for_marks }
 import ./handout { Handout }
 import ./puzzle { Puzzle }
-import ./variation { look_alikes }
+import ./seed_alike { seed_look_alikes }
 
 // The first row's design has at least `min_lines` lines. Each row has a range of `row_range` sizes,
 // above those of the row before.
@@ -126,7 +126,7 @@ fn make_row(plan: RowPlan, edit rng: Rng) -> Row {
   loop {
     design = try_design(plan.min_lines, plan.max_lines, edit rng) else continue
     if not plan.min_design_odd <= design.odd_count() <= most { continue }
-    chain = look_alikes(design, fewest, most, edit rng) else continue
+    chain = seed_look_alikes(design, fewest, most, edit rng) else continue
     var puzzles = chain
       .filter(figure => plan.odd_counts.any(count => count == figure.odd_count()))
       .map(figure => Puzzle.solve(figure))

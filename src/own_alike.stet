@@ -4,12 +4,12 @@
 import ./congruence { is_same_on_own_sheet }
 import ./figure { Figure, is_fit_to_print, min_odd_gap }
 import ./geometry { Curve, distance }
-import ./pieces { Piece, Stock, cuts, runs_along }
+import ./own_pieces { Piece, Stock, cuts, runs_along }
 
 const max_pieces = 3
 
 // Returns a figure with this many odd junctions that's none of the `taken` ones, if it finds one.
-pub fn look_alike(base: Figure, odd_count: Int, taken: [Figure]) -> Figure? {
+pub fn own_look_alike(base: Figure, odd_count: Int, taken: [Figure]) -> Figure? {
   claim if result is some(figure) { is_wanted(figure, odd_count) }
 
   stock = Stock.of(base)
@@ -76,7 +76,8 @@ fn Search.can_reach_count(self, chosen: [Piece], to_come: Size) -> Bool {
   // Any pieces to come have to make new odd junctions, so these ones are final.
   odd.all(one => {
     not @is_loose_end(one, chosen) and odd.all(other => {
-      one == other or distance(@stock.landings[one], @stock.landings[other]) >= min_odd_gap
+      one == other
+        or distance(@stock.landings[one].point, @stock.landings[other].point) >= min_odd_gap
     })
   })
 }

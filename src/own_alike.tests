@@ -11,7 +11,7 @@ fn missing(one: Figure, other: Figure) -> List<Curve> {
 }
 
 fn found(base: Figure, odd_count: Int, taken: [Figure] = []) -> Figure {
-  figure = look_alike(base, odd_count, taken) else panic("there's a look-alike")
+  figure = own_look_alike(base, odd_count, taken) else panic("there's a look-alike")
   expect figure.odd_count() == odd_count
   figure
 }
@@ -31,7 +31,7 @@ test "it takes a piece for every two odd junctions, and no more than three" {
   pieces = each(1, 2, 3)
   (added, removed) = changes(house, 2 + 2 * pieces)
   expect added + removed == pieces
-  expect look_alike(house, 10, []) is none
+  expect own_look_alike(house, 10, []) is none
 }
 
 test "a piece may be long" { expect changes(Figure.of_own(envelope()), 2) == (0, 1) }
@@ -53,5 +53,5 @@ test "each look-alike is new" {
 
 test "a figure that's too small for another piece has none" {
   strip = polygon([vec2(0.0, 0.0), vec2(12.0, 0.0), vec2(12.0, 6.0), vec2(0.0, 6.0)])
-  expect look_alike(Figure.of_own(strip), 4, []) is none
+  expect own_look_alike(Figure.of_own(strip), 4, []) is none
 }

@@ -28,7 +28,7 @@ fn ink_missing(one: Figure, other: Figure) -> F64 {
 fn some_chain(base: Figure, fewest: Size, most: Size, seed: Int) -> List<Figure> {
   var rng = random.new(seed)
   for _ in 0..10 {
-    if look_alikes(base, fewest, most, edit rng) is some(chain) { return chain }
+    if seed_look_alikes(base, fewest, most, edit rng) is some(chain) { return chain }
   }
 
   panic("no chain in 10 attempts")
@@ -50,14 +50,14 @@ test "only the counts that were asked for are returned" {
 
 test "odd junctions that are far apart can't be evened by a short piece" {
   var rng = random.new(1)
-  expect look_alikes(Figure.of(house_shapes()), 0, 2, edit rng) is none
+  expect seed_look_alikes(Figure.of(house_shapes()), 0, 2, edit rng) is none
 }
 
 test "odd junctions are never so close that their marks would crowd each other" {
   var rng = random.new(1)
   narrow =
     Figure.of(square(0.0, 0.0, 20.0) + [rule(6.0, 0.0, 6.0, 20.0), rule(14.0, 0.0, 14.0, 20.0)])
-  expect look_alikes(narrow, 4, 4, edit rng) is none
+  expect seed_look_alikes(narrow, 4, 4, edit rng) is none
 
   for figure in some_chain(wheels(), 0, 8, each(0..5)) {
     odd = figure.network.odd_points().map(point => figure.points[point])

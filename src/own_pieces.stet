@@ -1,11 +1,11 @@
 // The pieces, of any length, that could be added to a teacher's figure or removed from it.
 import ./cover { Step }
 import ./figure { Figure, min_point_gap }
-import ./geometry { Curve, Point, crossings, distance, is_same_point, segment }
+import ./geometry { Curve, crossings, distance, is_same_point, segment }
 import ./ink { sort_key }
+import ./landing { Landing }
 import ./network { Line }
 import ./tracing { all_steps }
-import ./variation { Landing }
 
 // Each line is divided into this many parts, and an added piece may end between any two.
 const divisions = 12
@@ -13,11 +13,12 @@ const divisions = 12
 // A removed piece is a run of the figure's lines that has no corner.
 pub type Change = add(Curve) | remove(lines: List<Size>)
 
-// `ends` joins two landings. A piece `crosses` if any other line meets it between them.
+// `ends` has the numbers of two of the stock's landings. A piece `crosses` if any other line meets
+// it between them.
 pub data Piece { ends: Line, change: Change, crosses: Bool }
 
 // The first landings are the figure's points. The neatest pieces come first.
-pub data Stock { landings: List<Point>, pieces: List<Piece> }
+pub data Stock { landings: List<Landing>, pieces: List<Piece> }
 
 // Lower is neater. A piece is best if it meets lines squarely, then if it meets them at a simple
 // fraction such as a half, and then if it's short.
@@ -32,24 +33,17 @@ fn Rank.of(curves: [Curve], is_slanted: Bool, denominator: Int) -> Rank {
 
 pub fn Stock.of(figure: Figure) -> Stock {
   landings = landings_on(figure)
-  ranked = removals(figure) + additions(figure, landings)
-  Stock {
-    landings: landings.map(((landing, _)) => landing.point),
-    pieces: ranked.sorted_by(((_, rank)) => rank).map(((piece, _)) => piece),
-  }
+  ranked = runs_to_remove(figure) + pieces_to_add(figure, landings)
+  Stock { landings, pieces: ranked.sorted_by(((_, rank)) => rank).map(((piece, _)) => piece) }
 }
 
-// Each comes with the denominator of its place along its line. A point is as good as a half.
-fn landings_on(figure: Figure) -> List<(Landing, Int)> {
-  var landings = figure.points.map(point => (Landing { point, along: none }, 2))
+fn landings_on(figure: Figure) -> List<Landing> {
+  var landings = figure.points.map(point => Landing.at_point(point))
   for curve in figure.curves {
     for part in 1..divisions {
-      place = F64(part) / F64(divisions)
-      point = curve.at(place)
-      if figure.points.all(other => distance(point, other) >= min_point_gap) {
-        landings.push(
-          (Landing { point, along: curve.heading(place) }, divisions / part.gcd(divisions))
-        )
+      landing = Landing.partway(curve, part, divisions)
+      if figure.points.all(point => distance(landing.point, point) >= min_point_gap) {
+        landings.push(landing)
       }
     }
   }
@@ -57,10 +51,10 @@ fn landings_on(figure: Figure) -> List<(Landing, Int)> {
   landings
 }
 
-fn additions(figure: Figure, landings: [(Landing, Int)]) -> List<(Piece, Rank)> {
+fn pieces_to_add(figure: Figure, landings: [Landing]) -> List<(Piece, Rank)> {
   var pieces = List<(Piece, Rank)>()
-  for i, (from, from_denominator) in landings {
-    for j, (to, to_denominator) in landings[..i] {
+  for i, from in landings {
+    for j, to in landings[..i] {
       added = segment(from.point, to.point)
       if added.length() < min_point_gap or figure.curves.any(curve => runs_along(added, curve)) {
         continue
@@ -71,7 +65,7 @@ fn additions(figure: Figure, landings: [(Landing, Int)]) -> List<(Piece, Rank)> 
       pieces.push(
         (
           Piece { ends: Line { from: i, to: j }, change: :add(added), crosses },
-          Rank.of([added], is_slanted, max(from_denominator, to_denominator)),
+          Rank.of([added], is_slanted, max(from.denominator, to.denominator)),
         )
       )
     }
@@ -96,7 +90,7 @@ pub fn runs_along(piece: Curve, curve: Curve) -> Bool {
   shared.any(end => not is_same_point(end, shared[0]))
 }
 
-fn removals(figure: Figure) -> List<(Piece, Rank)> {
+fn runs_to_remove(figure: Figure) -> List<(Piece, Rank)> {
   var pieces = List<(Piece, Rank)>()
   for first in all_steps(figure.network) {
     var lines = List<Size>(), step: Step? = first

@@ -22,7 +22,7 @@ test "an added piece joins its landings, adds ink all along, and knows whether i
   stock = Stock.of(figure)
   for piece in stock.pieces {
     :add(added) = piece.change else continue
-    (from, to) = (stock.landings[piece.ends.from], stock.landings[piece.ends.to])
+    (from, to) = (stock.landings[piece.ends.from].point, stock.landings[piece.ends.to].point)
     expect added == segment(from, to)
     expect not figure.curves.any(curve => curve.passes_through(added.at(0.37)))
     expect piece.crosses == (min(from.x, to.x) < 12.0 < max(from.x, to.x))

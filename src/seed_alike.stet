@@ -1,20 +1,23 @@
-// Makes look-alikes of a figure, by adding and removing short pieces.
+// Makes the look-alikes of a seed's design, by adding and removing short pieces at random. Any
+// change to how they're chosen, even to the order of the choices, gives old seeds other sheets.
 //
 // A piece changes the count at both of its ends by one. So a piece between two even points makes
 // two more odd ones, and a piece between two odd points makes two fewer, whether it's added or
 // removed. So the harder figure needn't have more lines, though it more often does.
 import random { Rng }
 import ./figure { Figure, crowded_marks, has_room_for_marks }
-import ./geometry { Curve, Point, segment }
+import ./geometry { Curve, segment }
+import ./landing { Landing }
 
 pub const max_piece_length = 22.0
 
-type Change = add(Curve) | remove(Size)
+// A removed piece is just one of the figure's lines.
+type ShortChange = add(Curve) | remove(line: Size)
 
 // Returns a figure for each count of odd junctions in `fewest..=most` that's even, in order. Each
 // differs from the next by one piece. The pieces are chosen at random, and it returns none if those
 // that it has chosen leave no room for the next.
-pub fn look_alikes(base: Figure, fewest: Size, most: Size, edit rng: Rng) -> List<Figure>? {
+pub fn seed_look_alikes(base: Figure, fewest: Size, most: Size, edit rng: Rng) -> List<Figure>? {
   claim if result is some(figures) {
     every figure in figures { has_room_for_marks(figure) }
   }
@@ -36,7 +39,7 @@ pub fn look_alikes(base: Figure, fewest: Size, most: Size, edit rng: Rng) -> Lis
 fn varied(figure: Figure, are_ends_odd: Bool, edit rng: Rng) -> Figure? {
   claim if result is some(changed) { has_room_for_marks(changed) }
 
-  var groups = [removals(figure, are_ends_odd), additions(figure, are_ends_odd)]
+  var groups = [short_removals(figure, are_ends_odd), short_additions(figure, are_ends_odd)]
   rng.shuffle(edit groups)
   for edit changes in groups {
     rng.shuffle(edit changes)
@@ -53,8 +56,8 @@ fn varied(figure: Figure, are_ends_odd: Bool, edit rng: Rng) -> Figure? {
   none
 }
 
-fn removals(figure: Figure, are_ends_odd: Bool) -> List<Change> {
-  var changes = List<Change>()
+fn short_removals(figure: Figure, are_ends_odd: Bool) -> List<ShortChange> {
+  var changes = List<ShortChange>()
   for index, line in figure.network.lines {
     ends_suit = [line.from, line.to].all(end => figure.network.is_odd(end) == are_ends_odd)
     if ends_suit and figure.curves[index].length() <= max_piece_length {
@@ -65,29 +68,15 @@ fn removals(figure: Figure, are_ends_odd: Bool) -> List<Change> {
   changes
 }
 
-// Where an added piece can end. In the middle of a line, `along` is that line's direction.
-pub data Landing { point: Point, along: Point? }
-
-// A piece that meets the middle of a line at a slant looks like a slip of the pen.
-pub fn Landing.suits(self, piece: Curve) -> Bool {
-  along = @along else return true
-  along.dot(piece.heading(0.0)).abs() < 0.01
-}
-
-fn additions(figure: Figure, are_ends_odd: Bool) -> List<Change> {
-  var landings = List<Landing>(), changes = List<Change>()
+fn short_additions(figure: Figure, are_ends_odd: Bool) -> List<ShortChange> {
+  var landings = List<Landing>(), changes = List<ShortChange>()
   for index, point in figure.points {
-    if figure.network.is_odd(index) == are_ends_odd {
-      landings.push(Landing { point, along: none })
-    }
+    if figure.network.is_odd(index) == are_ends_odd { landings.push(Landing.at_point(point)) }
   }
 
   // Two lines meet in the middle of any line, so that's an even point too.
   if not are_ends_odd {
-    landings += figure.curves.map(curve => Landing {
-      point: curve.at(0.5),
-      along: curve.heading(0.5),
-    })
+    landings += figure.curves.map(curve => Landing.partway(curve, 1, 2))
   }
 
   for i, from in landings {
@@ -102,7 +91,7 @@ fn additions(figure: Figure, are_ends_odd: Bool) -> List<Change> {
   changes
 }
 
-fn apply(figure: Figure, change: Change) -> Figure {
+fn apply(figure: Figure, change: ShortChange) -> Figure {
   var curves = copy figure.curves
   match change {
     :add(piece) => curves.push(piece)
