@@ -1,5 +1,5 @@
 import ./puzzle { Puzzle }
-import ./samples { house_shapes, rule, square }
+import ./samples { house_shapes, square, straight }
 
 fn around(side: F64) -> Brushwork {
   steps = List.filled_by(4, line => Step { line, is_reversed: false })
@@ -21,7 +21,7 @@ test "the shortest lines get no arrow, but the end still does" {
 
 test "a dot and a last arrow stand clear of a stroke that turns around them" {
   // The slanted line leaves a corner between two sides, at 28 degrees to one of them.
-  slanted = square(0.0, 0.0, 40.0) + [rule(0.0, 0.0, 40.0, 21.0)]
+  slanted = square(0.0, 0.0, 40.0) + [straight(0.0, 0.0, 40.0, 21.0)]
   puzzle = Puzzle.solve(Figure.of(each(house_shapes(), slanted)))
   [work] = brushworks(puzzle.figure, puzzle.strokes) else panic("one stroke")
   passing = work.passes.flat_map(pass => pass.chords)

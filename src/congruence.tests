@@ -1,6 +1,6 @@
 import random { Rng }
 import ./geometry { Arc, Curve, polar, polygon, segment }
-import ./samples { ring, rule, square }
+import ./samples { ring, square, straight }
 
 // In degrees and millimeters.
 data Move { turn: u16, x: i8, y: i8, is_mirrored: Bool }
@@ -20,12 +20,16 @@ fn Move.of(self, shapes: [Curve]) -> Figure { Figure.of(shapes.map(curve => @of_
 
 // A square with a circle on one corner and a bar across it, so that it has no symmetry.
 fn lopsided(radius: F64, bar_x: F64) -> List<Curve> {
-  square(0.0, 0.0, 40.0) + [ring(0.0, 0.0, radius), rule(bar_x, 0.0, bar_x, 40.0)]
+  square(0.0, 0.0, 40.0) + [ring(0.0, 0.0, radius), straight(bar_x, 0.0, bar_x, 40.0)]
 }
 
 // It's a single loop, with no junction.
 fn dome() -> List<Curve> {
-  [ring(0.0, 0.0, 20.0).part(0.0, 0.25), rule(0.0, 20.0, -35.0, 0.0), rule(-35.0, 0.0, 20.0, 0.0)]
+  [
+    ring(0.0, 0.0, 20.0).part(0.0, 0.25),
+    straight(0.0, 20.0, -35.0, 0.0),
+    straight(-35.0, 0.0, 20.0, 0.0),
+  ]
 }
 
 // Cuts each long line of a figure in two, at a point that doesn't show.
@@ -61,11 +65,11 @@ test "a figure isn't the same as a larger copy, or as one with more ink around t
 }
 
 test "the same piece in another place makes another figure, unless symmetry carries it there" {
-  crossed = square(0.0, 0.0, 40.0) + [rule(20.0, 0.0, 20.0, 40.0)]
-  one = Figure.of(crossed + [rule(0.0, 10.0, 20.0, 10.0)])
-  expect is_same_on_seed_sheet(one, Figure.of(crossed + [rule(20.0, 30.0, 40.0, 30.0)]))
-  expect not is_same_on_seed_sheet(one, Figure.of(crossed + [rule(10.0, 0.0, 10.0, 40.0)]))
-  expect not is_same_on_seed_sheet(one, Figure.of(crossed + [rule(0.0, 20.0, 20.0, 20.0)]))
+  crossed = square(0.0, 0.0, 40.0) + [straight(20.0, 0.0, 20.0, 40.0)]
+  one = Figure.of(crossed + [straight(0.0, 10.0, 20.0, 10.0)])
+  expect is_same_on_seed_sheet(one, Figure.of(crossed + [straight(20.0, 30.0, 40.0, 30.0)]))
+  expect not is_same_on_seed_sheet(one, Figure.of(crossed + [straight(10.0, 0.0, 10.0, 40.0)]))
+  expect not is_same_on_seed_sheet(one, Figure.of(crossed + [straight(0.0, 20.0, 20.0, 20.0)]))
 }
 
 fn box(width: F64, height: F64) -> Figure {

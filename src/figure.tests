@@ -1,9 +1,10 @@
 import vectors { vec2 }
-import ./samples { house_shapes, ring, rule, square }
+import ./samples { house_shapes, ring, square, straight }
 
 // A square whose top and bottom are joined by two more lines.
 fn ladder(first_x: F64, second_x: F64) -> List<Curve> {
-  square(0.0, 0.0, 40.0) + [rule(first_x, 0.0, first_x, 40.0), rule(second_x, 0.0, second_x, 40.0)]
+  square(0.0, 0.0, 40.0)
+    + [straight(first_x, 0.0, first_x, 40.0), straight(second_x, 0.0, second_x, 40.0)]
 }
 
 test "clear figures are accepted" {
@@ -17,10 +18,10 @@ test "junctions have to be 6 mm apart" {
 }
 
 test "three lines that nearly meet at one point are rejected" {
-  cross = square(0.0, 0.0, 40.0) + [rule(0.0, 0.0, 40.0, 40.0), rule(40.0, 0.0, 0.0, 40.0)]
-  expect Figure.of(cross + [rule(20.0, 0.0, 20.0, 40.0)]).points.size == 7
+  cross = square(0.0, 0.0, 40.0) + [straight(0.0, 0.0, 40.0, 40.0), straight(40.0, 0.0, 0.0, 40.0)]
+  expect Figure.of(cross + [straight(20.0, 0.0, 20.0, 40.0)]).points.size == 7
   x = each(20.0001, 20.1, 23.0)
-  expect Figure.of(cross + [rule(x, 0.0, x, 40.0)]) fails Flaw.crowded_points(_, _)
+  expect Figure.of(cross + [straight(x, 0.0, x, 40.0)]) fails Flaw.crowded_points(_, _)
 }
 
 test "a figure in two parts is rejected" {
@@ -28,28 +29,28 @@ test "a figure in two parts is rejected" {
 }
 
 test "a loose end is rejected" {
-  expect Figure.of([ring(0.0, 0.0, 15.0), rule(-15.0, 0.0, 25.0, 0.0)]) fails Flaw.loose_end(_)
+  expect Figure.of([ring(0.0, 0.0, 15.0), straight(-15.0, 0.0, 25.0, 0.0)]) fails Flaw.loose_end(_)
 }
 
 test "a circle that touches or nearly touches a line is rejected" {
-  divided = square(0.0, 0.0, 40.0) + [rule(20.0, 0.0, 20.0, 40.0)]
+  divided = square(0.0, 0.0, 40.0) + [straight(20.0, 0.0, 20.0, 40.0)]
   expect Figure.of(divided + [ring(20.0, 15.0, 8.0)]).points.size == 8
   expect Figure.of(divided + [ring(12.0, 20.0, 8.0)]) fails Flaw.crowded_lines(_)
   expect Figure.of(divided + [ring(14.0, 20.0, 13.0)]) fails Flaw.crowded_lines(_)
 }
 
 test "a narrow fork is rejected" {
-  expect Figure.of(square(0.0, 0.0, 40.0) + [rule(0.0, 0.0, 40.0, 22.0)]).points.size == 5
-  expect Figure.of(square(0.0, 0.0, 40.0) + [rule(0.0, 0.0, 40.0, 12.0)]) fails Flaw.crowded_lines(
-    _
-  )
+  expect Figure.of(square(0.0, 0.0, 40.0) + [straight(0.0, 0.0, 40.0, 22.0)]).points.size == 5
+  expect Figure.of(
+    square(0.0, 0.0, 40.0) + [straight(0.0, 0.0, 40.0, 12.0)]
+  ) fails Flaw.crowded_lines(_)
 }
 
 test "six lines may meet at a junction, but not seven" {
-  diagonals = [rule(0.0, 0.0, 40.0, 40.0), rule(40.0, 0.0, 0.0, 40.0)]
-  six = square(0.0, 0.0, 40.0) + diagonals + [rule(20.0, 0.0, 20.0, 40.0)]
+  diagonals = [straight(0.0, 0.0, 40.0, 40.0), straight(40.0, 0.0, 0.0, 40.0)]
+  six = square(0.0, 0.0, 40.0) + diagonals + [straight(20.0, 0.0, 20.0, 40.0)]
   expect Figure.of(six).odd_count() == 6
-  expect Figure.of(six + [rule(20.0, 20.0, 40.0, 20.0)]) fails Flaw.busy_junction(_)
+  expect Figure.of(six + [straight(20.0, 20.0, 40.0, 20.0)]) fails Flaw.busy_junction(_)
 }
 
 fn flaw_of(shapes: [Curve]) -> Flaw? {
@@ -59,12 +60,12 @@ fn flaw_of(shapes: [Curve]) -> Flaw? {
 
 test "a flaw says where it is" {
   expect flaw_of(ladder(10.0, 15.0)) == :crowded_points(vec2(10.0, 0.0), vec2(15.0, 0.0))
-  narrow = square(0.0, 0.0, 40.0) + [rule(40.0, 40.0, 0.0, 28.0)]
+  narrow = square(0.0, 0.0, 40.0) + [straight(40.0, 40.0, 0.0, 28.0)]
   expect flaw_of(narrow) is some(:crowded_lines(spot)) and distance(spot, vec2(40.0, 40.0)) < 9.0
 }
 
 test "a line that overshoots, or a part that's just apart, isn't taken for close junctions" {
-  expect flaw_of(square(0.0, 0.0, 40.0) + [rule(20.0, 0.0, 20.0, 41.0)])
+  expect flaw_of(square(0.0, 0.0, 40.0) + [straight(20.0, 0.0, 20.0, 41.0)])
     == :loose_end(vec2(20.0, 41.0))
   expect flaw_of([ring(0.0, 0.0, 27.0), ring(0.0, 0.0, 22.0)]) == :not_connected
 }
@@ -105,7 +106,7 @@ test "nor can the circles that curl away fastest, on either side of 2 mm" {
 }
 
 test "a point where a line just goes on is no corner" {
-  shapes = square(0.0, 0.0, 40.0) + [rule(1.0, 0.0, 2.0, 0.0)]
+  shapes = square(0.0, 0.0, 40.0) + [straight(1.0, 0.0, 2.0, 0.0)]
   expect Figure.of(shapes) fails Flaw.crowded_points(_, _)
   expect Figure.of_own(shapes).points.size == 4
 }
@@ -113,19 +114,21 @@ test "a point where a line just goes on is no corner" {
 test "a dot or a speck is never just left out" {
   size = each(0.0, 1e-12, 1e-7, 1e-3)
   (x, y) = each((20.0, 20.0), (60.0, 60.0))
-  expect Figure.of_own(square(0.0, 0.0, 40.0) + [rule(x, y, x + size, y)]) fails Flaw.loose_end(_)
+  expect Figure.of_own(square(0.0, 0.0, 40.0) + [straight(x, y, x + size, y)]) fails Flaw.loose_end(
+    _
+  )
   expect Figure.of_own(square(0.0, 0.0, 40.0) + [ring(0.0, y, size)]) fails Flaw.speck(_)
 }
 
 test "odd junctions have to be 9 mm apart" {
-  barred = square(0.0, 0.0, 40.0) + [rule(10.0, 0.0, 10.0, 40.0)]
-  expect Figure.of_own(barred + [rule(19.0, 0.0, 19.0, 40.0)]).odd_count() == 4
-  expect Figure.of_own(barred + [rule(18.99, 0.0, 18.99, 40.0)]) fails Flaw.crowded_marks(_, _)
+  barred = square(0.0, 0.0, 40.0) + [straight(10.0, 0.0, 10.0, 40.0)]
+  expect Figure.of_own(barred + [straight(19.0, 0.0, 19.0, 40.0)]).odd_count() == 4
+  expect Figure.of_own(barred + [straight(18.99, 0.0, 18.99, 40.0)]) fails Flaw.crowded_marks(_, _)
 }
 
 // A circle on a diagonal, whose nearest point to the square's top is between all the samples.
 fn bead(gap: F64) -> List<Curve> {
-  square(0.0, 0.0, 40.0) + [rule(0.0, 0.0, 40.0, 40.0), ring(15.5, 15.5, 15.5 - gap)]
+  square(0.0, 0.0, 40.0) + [straight(0.0, 0.0, 40.0, 40.0), ring(15.5, 15.5, 15.5 - gap)]
 }
 
 test "a line stays 4 mm from a circle all along" {

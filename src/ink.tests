@@ -1,13 +1,13 @@
 import random
 import ./geometry { is_same_point }
-import ./samples { house_shapes, ring, rule, square }
+import ./samples { house_shapes, ring, square, straight }
 
 test "parts of a line become one line, unless there's a gap or a bend between them" {
-  whole = rule(0.0, 0.0, 9.0, 3.0)
-  expect merged([rule(9.0, 3.0, 3.0, 1.0), rule(0.0, 0.0, 6.0, 2.0)]) == [whole]
-  expect merged([rule(3.0, 1.0, 6.0, 2.0), whole, whole]) == [whole]
-  expect merged([rule(0.0, 0.0, 3.0, 0.0), rule(3.0001, 0.0, 9.0, 0.0)]).size == 2
-  expect merged([rule(0.0, 0.0, 3.0, 0.0), rule(3.0, 0.0, 9.0, 0.0001)]).size == 2
+  whole = straight(0.0, 0.0, 9.0, 3.0)
+  expect merged([straight(9.0, 3.0, 3.0, 1.0), straight(0.0, 0.0, 6.0, 2.0)]) == [whole]
+  expect merged([straight(3.0, 1.0, 6.0, 2.0), whole, whole]) == [whole]
+  expect merged([straight(0.0, 0.0, 3.0, 0.0), straight(3.0001, 0.0, 9.0, 0.0)]).size == 2
+  expect merged([straight(0.0, 0.0, 3.0, 0.0), straight(3.0, 0.0, 9.0, 0.0001)]).size == 2
 }
 
 test "a circle that's given twice, or in arcs, is one circle" {
@@ -20,7 +20,7 @@ test "a circle that's given twice, or in arcs, is one circle" {
 }
 
 test "a tiny part at a corner doesn't move the corner" {
-  bent = [rule(0.0, 0.0, 40.0, 0.0), rule(40.0, 0.0, 60.0, 10.0)]
+  bent = [straight(0.0, 0.0, 40.0, 0.0), straight(40.0, 0.0, 60.0, 10.0)]
   expect merged([bent[0], bent[1].part(0.0, 8e-8), bent[1].part(8e-8, 1.0)]) == bent
 }
 

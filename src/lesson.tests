@@ -3,7 +3,7 @@ import math { tau }
 import random { Rng }
 import vectors { vec2 }
 import ./geometry { Point, polar }
-import ./samples { house_text, ringed_triangles_text }
+import ./samples { house_text, ringed_triangles_text, turned_house_text }
 
 fn outcome(text: Str) -> Text {
   lesson = Lesson.read(text) catch refusal { return refusal.message }
@@ -12,7 +12,8 @@ fn outcome(text: Str) -> Text {
 
 fn outcome_of(shapes: Str) -> Text { outcome("figure\n{shapes}") }
 
-const square = "polygon 0,0 54,0 54,54 0,54\n"
+// A square that's printed at its own size, so that its coordinates are in millimeters.
+const walls = "polygon 0,0 54,0 54,54 0,54\n"
 
 test "exactly 6 mm between corners is enough, and less isn't" {
   expect outcome_of("polygon 0,0 0.9,0 0.9,0.7 0.8,0.7 0.8,0.8 0.7,0.8 0.7,0.9 0,0.9")
@@ -35,24 +36,24 @@ test "so are exactly 4 mm between lines, and a radius of 2 mm" {
 }
 
 test "each stretch between junctions is its own line, so a crossing can be too near a side" {
-  expect outcome_of(square + "line 22,0 54,24\nline 32,0 0,24")
+  expect outcome_of(walls + "line 22,0 54,24\nline 32,0 0,24")
     .starts_with("1a: two lines are too close near 27,3.75.")
 }
 
 test "a figure that breaks a rule is refused, with its place, the rule and the spot" {
   (shapes, expected) = each(
-    (square + "line 20,0 20,53", "there's a loose end at 20,53."),
-    (square + "circle 27,27 27,20", "it's in separate parts."),
-    (square + "line 5,0 5,54", "the junctions or corners at 0,54 and 5,54 are too close."),
-    (square + "line 20,0 20,54\nline 28,54 54,20", "the odd junctions at 20,54 and 28,54 are too"),
+    (walls + "line 20,0 20,53", "there's a loose end at 20,53."),
+    (walls + "circle 27,27 27,20", "it's in separate parts."),
+    (walls + "line 5,0 5,54", "the junctions or corners at 0,54 and 5,54 are too close."),
+    (walls + "line 20,0 20,54\nline 28,54 54,20", "the odd junctions at 20,54 and 28,54 are too"),
     (
-      square + "polygon 0,0 54,54 0,54 54,0\nline 27,0 27,54\nline 0,27 27,27",
+      walls + "polygon 0,0 54,54 0,54 54,0\nline 27,0 27,54\nline 0,27 27,27",
       "too many lines meet at 27,27.",
     ),
-    (square + "circle 27,27 27,0", "two lines are too close near "),
-    (square + "circle -1,-1 0,0", "the circle around -1,-1 is too small"),
-    (square + "circle 0,0 0.5,0", "the circle around 0,0 is too small"),
-    (square + "line 20,0 20,53.001", "20,53.001 just misses 20,54 by under 1 mm"),
+    (walls + "circle 27,27 27,0", "two lines are too close near "),
+    (walls + "circle -1,-1 0,0", "the circle around -1,-1 is too small"),
+    (walls + "circle 0,0 0.5,0", "the circle around 0,0 is too small"),
+    (walls + "line 20,0 20,53.001", "20,53.001 just misses 20,54 by under 1 mm"),
   )
 
   expect outcome("{house_text}figure\n{shapes}").starts_with("1b: {expected}")
@@ -123,8 +124,8 @@ test "a figure may need six strokes, but not seven" {
 }
 
 test "the same figure twice is refused with both places, and a file with none is refused too" {
-  on_its_side = "figure\npolygon 10,0 12,0 13,1 12,2 10,2\nline 12,0 12,2 10,0\nline 10,2 12,0\n"
-  expect outcome("{house_text}figure\ncircle 0,0 1,0\n{on_its_side}").starts_with("1a and 1c are")
+  expect outcome("{house_text}figure\ncircle 0,0 1,0\n{turned_house_text}")
+    .starts_with("1a and 1c are")
   expect outcome("# Monday\n") == "there's no `figure` in it"
 }
 
@@ -133,13 +134,13 @@ test "a square and a diamond differ, since they're scaled to different sizes" {
 }
 
 test "a look-alike repeats no figure, even a later one" {
-  first = Lesson.read("figure\n{square}alike 2").puzzles[1].figure
+  first = Lesson.read("figure\n{walls}alike 2").puzzles[1].figure
   drawn = first.curves.map(curve => {
     ends = [curve.at(0.0), curve.at(1.0)].map(end => "{end.x.round_to(4)},{-end.y.round_to(4)}")
     "line {ends.join(" ")}\n"
   })
 
-  puzzles = Lesson.read("figure\n{square}alike 2\nfigure\n{drawn.join("")}").puzzles
+  puzzles = Lesson.read("figure\n{walls}alike 2\nfigure\n{drawn.join("")}").puzzles
   expect is_same_on_own_sheet(puzzles[2].figure, first)
   expect not is_same_on_own_sheet(puzzles[1].figure, first)
 }
@@ -147,8 +148,8 @@ test "a look-alike repeats no figure, even a later one" {
 test "an alike is refused if its figure needs that many strokes, or if none is found" {
   expect outcome("{house_text}alike 2\nalike 1")
     .starts_with("1c: its figure already needs 1 stroke,")
-  expect outcome_of("{square}alike 1").starts_with("1b: its figure already needs 1 stroke,")
-  expect outcome_of("{square}alike 4").starts_with("1b: no new look-alike was found")
+  expect outcome_of("{walls}alike 1").starts_with("1b: its figure already needs 1 stroke,")
+  expect outcome_of("{walls}alike 4").starts_with("1b: no new look-alike was found")
 }
 
 test "a grid has look-alikes down to three strokes" {

@@ -1,6 +1,6 @@
 // These tests run the real main on a simulated machine.
 import server/scenarios { CommandResult, read_file, run_command, write_file }
-import ./samples { house_text, ringed_triangles_text }
+import ./samples { envelope_text, house_text, ringed_triangles_text, rooms_text, turned_house_text }
 
 pub fn with_tool(scene: fn()) {
   scenarios.run(main, autostart: false, files: [("taken", "")], scene)
@@ -84,17 +84,12 @@ expect stem("week.2/a.b.txt") == "a.b"
 test "a lesson may fill the sheet with figures and their look-alikes" with scenarios {
   text = """
     # The house
-    figure
-    polygon 0,0 6,0 6,6 0,6
-    line 0,0 6,6 3,9 0,6 6,0
+    {house_text}
     alike 3
     alike 2
 
     # The envelope
-    figure
-    polygon 0,0 6,0 6,4 0,4
-    line 0,0 6,4
-    line 0,4 6,0
+    {envelope_text}
     alike 1
     alike 3
 
@@ -107,12 +102,7 @@ test "a lesson may fill the sheet with figures and their look-alikes" with scena
     polygon 0,0 6,0 6,6 0,6
     line 0,0 6,6
     line 0,6 6,0
-    figure  # five rooms
-    polygon 0,0 6,0 6,4 0,4
-    line 0,2 6,2
-    line 3,2 3,4
-    line 2,0 2,2
-    line 4,0 4,2
+    {rooms_text}
     """
   stdout = """
     Saved own-lesson-puzzles.svg
@@ -218,13 +208,12 @@ test "figures that only come near to a fault are saved" with scenarios {
 
 test "a refusal exits with 1, saves no page, and says where the fault is" with scenarios {
   crossed = "figure\npolygon 0,0 100,0 100,100 0,100\nline 0,0 100,100\nline 0,100 100,0\n"
-  on_its_side = "figure\npolygon 10,0 12,0 13,1 12,2 10,2\nline 12,0 12,2 10,0\nline 10,2 12,0\n"
   ringed = "figure\ncircle 0,0 5,0\n"
   turned_chord = "line 3.5723634,3.4983167 -3.5723634,3.4983167\n"
   (text, message) = each(
     ("{house_text}{crossed}line 55,0 55,100\n", "1b: the junctions or corners at 50,50 and 55,45"),
     ("figure\nregular 4 0,0 4,4\ncircle 0,0 2,0\n", "1a: it's in separate parts"),
-    ("{house_text}figure\ncircle 0,0 1,0\n{on_its_side}", "1a and 1c are the same figure"),
+    ("{house_text}figure\ncircle 0,0 1,0\n{turned_house_text}", "1a and 1c are the same figure"),
     (ringed + "line 5,0 0,5\n" + ringed + turned_chord, "1a and 1b are the same figure"),
     ("# Monday\n\nfigure\ncircle 0,0 5\n", "line 4: `5` isn't a point"),
     ("", "there's no `figure`"),
@@ -287,11 +276,6 @@ test "--figures with a level or a seed is a wrong command line" with scenarios {
     expect ran.exit_code == 2 and ran.stdout == ""
   })
 }
-
-const envelope_text = "figure\npolygon 0,0 6,0 6,4 0,4\nline 0,0 6,4\nline 0,4 6,0\n"
-
-const rooms_text =
-  "figure\npolygon 0,0 6,0 6,4 0,4\nline 0,2 6,2\nline 3,2 3,4\nline 2,0 2,2\nline 4,0 4,2\n"
 
 test "--fill fills the rest of her sheet, and names it for her file, the level and the seed"
     with scenarios {

@@ -1,7 +1,7 @@
 import vectors { vec2 }
 import ./geometry { polygon }
 import ./ink
-import ./samples { house_shapes, ring, rule, square }
+import ./samples { house_shapes, ring, square, straight }
 
 // The lines of `one` that `other` lacks, each as long as it goes on.
 fn missing(one: Figure, other: Figure) -> List<Curve> {
@@ -23,7 +23,7 @@ fn changes(base: Figure, odd_count: Int) -> (Int, Int) {
 }
 
 fn envelope() -> List<Curve> {
-  square(0.0, 0.0, 54.0) + [rule(0.0, 0.0, 54.0, 54.0), rule(0.0, 54.0, 54.0, 0.0)]
+  square(0.0, 0.0, 54.0) + [straight(0.0, 0.0, 54.0, 54.0), straight(0.0, 54.0, 54.0, 0.0)]
 }
 
 test "it takes a piece for every two odd junctions, and no more than three" {

@@ -34,7 +34,7 @@ pub fn small_network(pairs: [(PointName, PointName)]) -> Network {
   network_of(pairs.map(((from, to)) => (Int(from), Int(to))))
 }
 
-pub fn rule(x1: F64, y1: F64, x2: F64, y2: F64) -> Curve { segment(vec2(x1, y1), vec2(x2, y2)) }
+pub fn straight(x1: F64, y1: F64, x2: F64, y2: F64) -> Curve { segment(vec2(x1, y1), vec2(x2, y2)) }
 
 pub fn ring(x: F64, y: F64, radius: F64) -> Curve { circle(vec2(x, y), radius) }
 
@@ -47,11 +47,22 @@ pub fn square(left: F64, top: F64, side: F64) -> List<Curve> {
 // The roof is a whole triangle, so it shares a side with the square.
 pub fn house_shapes() -> List<Curve> {
   roof = polygon([vec2(-15.0, -5.0), vec2(0.0, -25.0), vec2(15.0, -5.0)])
-  square(-15.0, -5.0, 30.0) + roof + [rule(-15.0, -5.0, 15.0, 25.0), rule(15.0, -5.0, -15.0, 25.0)]
+  square(-15.0, -5.0, 30.0)
+    + roof
+    + [straight(-15.0, -5.0, 15.0, 25.0), straight(15.0, -5.0, -15.0, 25.0)]
 }
 
 // The house, as a teacher would write it.
 pub const house_text = "figure\npolygon 0,0 6,0 6,6 0,6\nline 0,0 6,6 3,9 0,6 6,0\n"
+
+// The same house, smaller and on its side.
+pub const turned_house_text =
+  "figure\npolygon 10,0 12,0 13,1 12,2 10,2\nline 12,0 12,2 10,0\nline 10,2 12,0\n"
+
+pub const envelope_text = "figure\npolygon 0,0 6,0 6,4 0,4\nline 0,0 6,4\nline 0,4 6,0\n"
+
+pub const rooms_text =
+  "figure\npolygon 0,0 6,0 6,4 0,4\nline 0,2 6,2\nline 3,2 3,4\nline 2,0 2,2\nline 4,0 4,2\n"
 
 // This is 1b of easy 7, on its side. A fifth of the easy sheets have it in their first row.
 pub const ringed_triangles_text = "figure\ncircle 0,0 2,0\nregular 3 0,0 2,0\nregular 3 0,0 -1,0\n"

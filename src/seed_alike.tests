@@ -1,10 +1,10 @@
 import random
 import ./geometry { distance }
-import ./samples { house_shapes, ring, rule, square }
+import ./samples { house_shapes, ring, square, straight }
 
 // Nine squares in a block. It has eight odd junctions around its edge.
 fn grid() -> Figure {
-  bars = [15.0, 30.0].flat_map(at => [rule(at, 0.0, at, 45.0), rule(0.0, at, 45.0, at)])
+  bars = [15.0, 30.0].flat_map(at => [straight(at, 0.0, at, 45.0), straight(0.0, at, 45.0, at)])
   Figure.of(square(0.0, 0.0, 45.0) + bars)
 }
 
@@ -55,8 +55,9 @@ test "odd junctions that are far apart can't be evened by a short piece" {
 
 test "odd junctions are never so close that their marks would crowd each other" {
   var rng = random.new(1)
-  narrow =
-    Figure.of(square(0.0, 0.0, 20.0) + [rule(6.0, 0.0, 6.0, 20.0), rule(14.0, 0.0, 14.0, 20.0)])
+  narrow = Figure.of(
+    square(0.0, 0.0, 20.0) + [straight(6.0, 0.0, 6.0, 20.0), straight(14.0, 0.0, 14.0, 20.0)]
+  )
   expect seed_look_alikes(narrow, 4, 4, edit rng) is none
 
   for figure in some_chain(wheels(), 0, 8, each(0..5)) {
