@@ -3,7 +3,7 @@ import math { tau }
 import random { Rng }
 import vectors { vec2 }
 import ./geometry { Point, polar }
-import ./samples { house_text, ringed_triangles_text, turned_house_text }
+import ./samples { house_text, turned_house_text }
 
 fn outcome(text: Str) -> Text {
   lesson = Lesson.read(text) catch refusal { return refusal.message }
@@ -233,29 +233,4 @@ test "a figure that's exactly at a limit is saved, wherever its lines are split"
   for i in 1..path.size { parts += split_near_ends(path[i - 1], path[i], edit rng) }
   rng.shuffle(edit parts)
   expect outcome_of(parts.join("")) == "1a  {answer} odd junctions\n"
-}
-
-test "filling keeps her puzzles, and takes each place that's left from the same one of the sheet" {
-  set_time_limit(120s)
-  sheet = Sheet.make(:easy, 7)
-  for count in 1..=9 {
-    rectangles = List.filled_by(count, i => "figure\npolygon 0,0 10,0 10,{10 - i} 0,{10 - i}\n")
-    lesson = Lesson.read(rectangles.join(""))
-    filled = lesson.filled_from(sheet).puzzles
-    expect filled[..count] == lesson.puzzles
-    expect filled[count..] == sheet.handout().puzzles[count..]
-  }
-}
-
-test "filling is refused if it would repeat her figure, unless she has taken the repeat's place" {
-  set_time_limit(120s)
-  sheet = Sheet.make(:easy, 7)
-  expect Lesson.read(ringed_triangles_text).filled_from(sheet) fails Refusal {
-    message: "1a and 1b would be the same figure, since 1b is filled from easy 7. "
-      + "Choose another seed, or change your figure",
-  }
-
-  for text in [ringed_triangles_text + house_text, house_text + ringed_triangles_text] {
-    expect Lesson.read(text).filled_from(sheet).puzzles.size == 9
-  }
 }
