@@ -66,3 +66,13 @@ pub const rooms_text =
 
 // This is 1b of easy 7, on its side. A fifth of the easy sheets have it in their first row.
 pub const ringed_triangles_text = "figure\ncircle 0,0 2,0\nregular 3 0,0 2,0\nregular 3 0,0 -1,0\n"
+
+// A square that's printed at its own size, so that its coordinates are in millimeters.
+pub const walls = "polygon 0,0 54,0 54,54 0,54\n"
+
+pub fn grid_lines(columns: Int, rows: Int) -> Text {
+  var shapes = ""
+  for x in 0..=columns { shapes.add("line {x},0 {x},{rows}\n") }
+  for y in 0..=rows { shapes.add("line 0,{y} {columns},{y}\n") }
+  shapes
+}
