@@ -15,7 +15,8 @@ PROJECT = pathlib.Path(__file__).resolve().parent.parent
 os.environ["PROGRAM"] = str(PROJECT / "tmp/main")
 sys.path.append(str(PROJECT / "test"))
 
-from own import check_sheet, run
+from own_rules import check_own_sheet
+from program import run_figures
 
 
 def between(a, b, hundredths):
@@ -59,8 +60,8 @@ def try_figure(seed):
     size, attempts = rng.choice([4, 6, 9, 12, 54]), rng.choice([20, 100, 600])
 
     def outcome(shapes, alikes=""):
-        ran = run(name, written(shapes) + alikes)
-        other = run(name, written(rewritten(rng, shapes)) + alikes)
+        ran = run_figures(name, written(shapes) + alikes)
+        other = run_figures(name, written(rewritten(rng, shapes)) + alikes)
         assert ran.returncode in [0, 1], f"{name}: {ran.stderr}"
         if "at most 100" not in other.stderr:
             assert (ran.returncode, ran.stdout) == (other.returncode, other.stdout), name
@@ -72,7 +73,8 @@ def try_figure(seed):
             shapes = grown
         attempts -= 1
     alikes = [f"alike {strokes}\n" for strokes in range(1, 7)]
-    check_sheet(name, written(shapes) + "".join(each for each in alikes if outcome(shapes, each)))
+    found = "".join(each for each in alikes if outcome(shapes, each))
+    check_own_sheet(name, written(shapes) + found)
 
 
 if __name__ == "__main__":

@@ -3,9 +3,9 @@ import cmath
 import math
 from fractions import Fraction
 
+from compare import pieces_missing
 from paint import Picture
 from reader import spread
-from row_rules import pieces_missing
 
 # The file rounds to 0.01 mm, and an arc that's given by rounded ends can be a little farther out.
 ROUNDING = 0.03
