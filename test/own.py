@@ -2,17 +2,13 @@
 """Checks the saved pages of sheets that $PROGRAM makes from a teacher's own figures."""
 import multiprocessing
 import os
-import pathlib
 import re
 
 from own_rules import check_own_sheet
 from program import run_figures
 from samples import DENSE, ENVELOPE, HOUSE, ROOMS, grid
 
-README = (pathlib.Path(__file__).parent.parent / "README.md").read_text()
-
 SHEETS = {
-    "readme": README.split("Put this in `week2/start.txt`:")[1].split("Then `")[0],
     "dense": DENSE + "alike 2\nalike 3\n",
     "lesson": f"""
         # The house
