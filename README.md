@@ -3,7 +3,7 @@
 This program makes tracing puzzles that lead children to discover why some figures can't be drawn in
 one go. A sheet has three rows of three figures. Those in a row look alike, yet each needs a
 different number of strokes. The key rings the junctions where an odd number of lines meet, shows
-each stroke, and explains the rule.
+each stroke in its own color, and explains the rule.
 
 ## Making and printing a sheet
 
@@ -78,8 +78,9 @@ decimals from -1000 to 1000, and y is upward. Two points in succession must diff
 | `alike N` | Adds a look-alike of the last `figure` that needs N strokes, from 1 to 6. No shapes follow. |
 
 Write one instruction on each line. Blank lines and anything after `#` are ignored. A line ends at
-LF, CRLF, a lone CR, a vertical tab, a form feed, U+0085, U+2028 or U+2029. A no-break space, or a
-byte order mark in mid-file, is refused with its line, though you may see nothing wrong there.
+LF, CRLF, a lone CR, a vertical tab, a form feed, U+0085, U+2028 or U+2029. Outside a comment, a
+no-break space or a byte order mark in mid-file is refused with its line, though you may see nothing
+wrong there.
 
 Each figure is centered, and scaled until its longer dimension is 54 mm. Only its ink counts, so you
 may split, order or repeat its lines as you like. At that size it has to keep these rules, as a
@@ -93,9 +94,10 @@ seed's figures do:
   that cross 3.75 mm above a side are refused.
 - It isn't the same as another figure on the sheet, even turned or mirrored.
 
-A look-alike keeps those rules, and differs from its figure by at most three pieces. So N has to be
-within three of half the figure's odd junctions, and it can't be what the figure already needs. A
-crowded figure may have no look-alike, and the search can take ten seconds or so for each one.
+A look-alike keeps those rules, stays in its figure's square, and differs from it by at most three
+pieces. So N has to be within three of half the figure's odd junctions, and it can't be what the
+figure already needs. A crowded figure may have no look-alike, and can take ten seconds or so to
+search. That's for each look-alike, and not for the sheet.
 
 If anything is wrong, no page is saved, and a message says where and what to mend. Nothing is
 nudged, so lines have to meet exactly. If an end, corner or junction misses by under 1 mm on the
@@ -151,18 +153,18 @@ between them. They don't reach the shapes that it came from, or the pages.
   refused if a repeat is found in a filled place.
 - Nothing is printed as saved until saving has ended without an error.
 
-**These are checked on every run.** A figure or row that fails is replaced, or refused if it's
-yours. The first two checks are themselves proved.
-- Each figure is in one piece, has no loose end, and keeps the limits of 6 mm, 9 mm, six lines and
-  2 mm.
+**These are checked on every run.** The first two checks are themselves proved.
+- Each figure is in one piece and has no loose end. Its junctions and corners are far enough apart,
+  at most six lines meet at each, and no circle is too small. One that fails isn't printed.
 - Each answer goes over every line exactly once, and never jumps. A wrong one stops the program.
 - Each of a seed's rows has a one-stroke figure and three different answers, or the program stops.
-- No two figures on a sheet are found to be the same.
+- A sheet isn't saved with two figures that the program finds to be the same.
 
 **Everything else is only tested,** partly by scripts that measure the saved pages. That includes:
 - reading your file, finding junctions and near misses, and keeping lines 4 mm apart
 - comparing two figures, on which every rule about repeats relies
-- that the pages show the right figures and answers, with exactly your ink, and are clear to read
+- that the pages show the right figures and answers, with exactly your ink, and are clear to read,
+  though the size of text is only estimated
 - that look-alikes look alike, and that lifting the pencil partway along a line doesn't help
 - that a sheet is ever found, and that a good file is accepted, however its lines are split
 - that the command uses your level and seed, and that an old seed keeps its sheet
